@@ -1,0 +1,38 @@
+{
+  "expenses": [
+    {"name": "gas", "system": "utility", "to": "heating"},
+    {"name": "fitters", "system": "payroll", "to": "maintenance"},
+    {"name": "machinists", "system": "payroll", "to": "machining"},
+    {"name": "vans", "system": "works", "to": "transport"},
+    {"name": "castings", "system": "works", "to": "pumps"}
+  ],
+  "usage": [
+    {"name": "area-maintenance", "system": "works"},
+    {"name": "area-machining", "system": "works"},
+    {"name": "jobs-machining", "system": "works"},
+    {"name": "jobs-pumps", "system": "works"},
+    {"name": "hours-pumps", "system": "payroll"},
+    {"name": "hours-valves", "system": "payroll"},
+    {"name": "miles-valves", "system": "works"},
+    {"name": "miles-repairs", "system": "works"}
+  ],
+  "departments": [
+    {"name": "heating", "spread": [
+      {"to": "maintenance", "by": "area-maintenance"},
+      {"to": "machining", "by": "area-machining"}
+    ]},
+    {"name": "maintenance", "spread": [
+      {"to": "machining", "by": "jobs-machining"},
+      {"to": "pumps", "by": "jobs-pumps"}
+    ]},
+    {"name": "machining", "spread": [
+      {"to": "pumps", "by": "hours-pumps"},
+      {"to": "valves", "by": "hours-valves"}
+    ]},
+    {"name": "transport", "spread": [
+      {"to": "valves", "by": "miles-valves"},
+      {"to": "repairs", "by": "miles-repairs"}
+    ]}
+  ],
+  "product_lines": ["pumps", "valves", "repairs"]
+}

@@ -1,0 +1,80 @@
+// The plan that the accounts office writes: its figures, its departments in the order that they're
+// spread, and its product lines.
+import json { Json }
+import ./layout { Center, Figure, Layout, Name, Share, positions }
+
+pub data Plan {
+  expenses: List<Expense>,
+  usage: List<Measure> = [],
+  departments: List<Department> = [],
+  product_lines: List<Name>,
+}
+
+pub Plan is Json
+
+pub data Expense { name: Name, system: Name, to: Name }
+pub data Measure { name: Name, system: Name }
+pub data Department { name: Name, spread: List<Receiver> }
+pub data Receiver { to: Name, by: Name }
+
+pub data BadPlan { message: Text }
+
+fn bad(take message: Text) -> BadPlan { BadPlan { message } }
+
+// Resolves the plan's names. Fails unless every cost has a way to reach the product lines.
+pub fn Plan.layout(self) -> Layout {
+  if @product_lines.is_empty() { fail bad("there are no product lines") }
+
+  figures = @expenses.map(each => Figure { name: each.name, kind: :expense, system: each.system })
+    + @usage.map(each => Figure { name: each.name, kind: :usage, system: each.system })
+  figure_at = distinct_positions(figures.map(figure => figure.name))
+
+  center_names = @departments.map(department => department.name) + @product_lines
+  center_at = distinct_positions(center_names)
+  var centers = center_names.map(name => Center { name })
+
+  for figure, expense in @expenses {
+    to = find_receiver(center_at, expense.name, expense.to)
+    centers[to].sources.push(:expense(figure))
+  }
+
+  for at, department in @departments {
+    name = department.name
+    if department.spread.is_empty() { fail bad("{name} isn't spread to anything") }
+
+    var receivers = Set<Size>()
+    for position, receiver in department.spread {
+      to = find_receiver(center_at, name, receiver.to)
+      if to <= at {
+        fail bad("{name} goes to {receiver.to}, which has to be declared after it")
+      }
+
+      if not receivers.add(to) { fail bad("{name} goes to {receiver.to} twice") }
+
+      by = figure_at.get(receiver.by)
+        else fail bad("{name} is spread by {receiver.by}, which isn't declared")
+      if figures[by].kind is :expense {
+        fail bad("{name} is spread by {receiver.by}, which isn't a usage figure")
+      }
+
+      centers[at].shares.push(Share { to, by })
+      centers[to].sources.push(:share(at, position))
+    }
+  }
+
+  Layout { figures, centers }
+}
+
+fn find_receiver(center_at: Map<Text, Size>, sender: Str, receiver: Str) -> Size {
+  center_at.get(receiver)
+    else fail bad("{sender} goes to {receiver}, which isn't a department or a product line")
+}
+
+fn distinct_positions(names: [Name]) -> Map<Text, Size> {
+  by_name = positions(names)
+  for at, name in names {
+    if by_name.get(name) != at { fail bad("{name} is declared twice") }
+  }
+
+  by_name
+}
