@@ -1,0 +1,39 @@
+// What is known of a figure, and where that came from.
+import ./account { Cost, Money, Quantity, Usage }
+import ./layout { Kind }
+
+pub type Person = Text where not it.is_blank(), "can't be blank"
+
+pub type Value = money(Money) | quantity(Used)
+pub type Used = Quantity where it >= 0, "can't be negative"
+
+pub type Origin = estimate(approved_by: Person) | system | hand(entered_by: Person)
+pub data Reading { value: Value, origin: Origin }
+
+// Nothing is rounded, so this is none for a number with too many decimal places.
+pub fn parse_value(kind: Kind, text: Str) -> Value? {
+  match kind {
+    :expense => :money(try Money.read(text))
+    :usage => {
+      quantity = try Quantity.read(text)
+      if quantity >= 0 { :quantity(quantity) } else { none }
+    }
+  }
+}
+
+pub fn as_cost(reading: Reading?) -> Cost? {
+  some(Reading { value: :money(amount), origin }) = reading else return none
+  Cost { amount, is_estimated: origin is :estimate(_) }
+}
+
+pub fn as_usage(reading: Reading?) -> Usage? {
+  some(Reading { value: :quantity(quantity), origin }) = reading else return none
+  Usage { quantity, is_estimated: origin is :estimate(_) }
+}
+
+test "a figure is exact, and only an expense can be negative" {
+  expect parse_value(:expense, "-12.5") == :money(-12.50)
+  expect parse_value(:expense, each("12.505", "1e30", "", "1,200")) is none
+  expect parse_value(:usage, "12.505") == :quantity(12.505)
+  expect parse_value(:usage, "-1") is none
+}
