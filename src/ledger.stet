@@ -62,6 +62,13 @@ pub fn Ledger.rework(edit self, take readings: List<Reading?>) {
   require readings.size == @readings.size
   claim @readings == old readings and @layout == old @layout
 
+  // An account is left as it was unless one of its own costs or usage figures has changed.
+  claim every at, was in old @accounts {
+    if @accounts[at].costs == was.costs and @accounts[at].usage == was.usage {
+      @accounts[at] == was
+    }
+  }
+
   @readings = readings
   for at, center in @layout.centers {
     invariant @accounts.size == @layout.centers.size
@@ -76,3 +83,61 @@ pub fn Ledger.rework(edit self, take readings: List<Reading?>) {
 }
 
 pub fn Ledger.amount(self, center: Size) -> Money? { @accounts[center].total?.amount }
+
+// ## Marks
+// These say what rests on an estimate from the layout and the readings alone, without any account.
+
+spec fn is_estimate(reading: Reading?) -> Bool {
+  reading is some(known) and known.origin is :estimate(_)
+}
+
+spec fn rests_on_estimate(layout: Layout, readings: [Reading?], center: Int) -> Bool {
+  decreases center
+
+  if not 0 <= center < layout.centers.size or readings.size != layout.figures.size { return false }
+
+  any source in layout.centers[center].sources {
+    match source {
+      :expense(figure) => is_estimate(readings[figure])
+      :share(earlier, _) => rests_on_estimate(layout, readings, earlier)
+        or any share in layout.centers[earlier].shares { is_estimate(readings[share.by]) }
+    }
+  }
+}
+
+pub proof fn marks_follow_estimates(ledger: Ledger, center: Size) {
+  require center < ledger.accounts.size
+  decreases center
+
+  // A total is marked if and only if it rests on an estimate, however many steps away.
+  claim if ledger.accounts[center].total is some(total) {
+    total.is_estimated == rests_on_estimate(ledger.layout, ledger.readings, center)
+  }
+
+  spec sources = ledger.layout.centers[center].sources
+  prove every at in 0..sources.size {
+    if sources[at] is :share(earlier, position)
+        and ledger.accounts[earlier].shares is some(shares) {
+      shares[position].is_estimated
+        == (rests_on_estimate(ledger.layout, ledger.readings, earlier)
+          or any share in ledger.layout.centers[earlier].shares {
+            is_estimate(ledger.readings[share.by])
+          })
+    }
+  } by {
+    if sources[at] is :share(earlier, _) {
+      marks_follow_estimates(ledger, earlier)
+      usage_marks(ledger, earlier)
+    }
+  }
+}
+
+proof fn usage_marks(ledger: Ledger, center: Size) {
+  require center < ledger.accounts.size
+  claim if ledger.accounts[center].shares is not none {
+    ledger.accounts[center].usage.any(used => used?.is_estimated == true)
+      == any share in ledger.layout.centers[center].shares {
+        is_estimate(ledger.readings[share.by])
+      }
+  }
+}
