@@ -3,7 +3,7 @@ import ./samples
 
 fn Ledger.enter(edit self, words: Str, origin: Origin = :system) {
   var readings = @readings
-  for (figure, reading) in samples.figures(words, origin) { readings[figure] = reading }
+  for offer in samples.offers(words, origin) { readings[offer.figure] = offer.reading }
   @rework(readings)
 }
 

@@ -1,6 +1,7 @@
 // The example firm, for other tests to share.
 import json
 import ./layout { Layout }
+import ./month { Month, Offer }
 import ./plan { Plan }
 import ./readings { Origin, Reading, parse_value }
 
@@ -18,13 +19,25 @@ pub const works = """
   """
 pub const january = "{utility} {payroll} {works}"
 
-// Turns words such as "gas=900" into the firm's figures and their readings.
-pub fn figures(words: Str, origin: Origin = :system) -> List<(Size, Reading)> {
+// Turns words such as "gas=900" into offers for the firm's figures.
+pub fn offers(words: Str, origin: Origin = :system) -> List<Offer> {
   layout = firm()
   words.words().map(word => {
     (name, some(number)) = word.cut('=') else panic("expected NAME=VALUE")
     figure = layout.figures_by_name().get(name) else panic("the firm has this figure")
     value = parse_value(layout.figures[figure].kind, number) else panic("expected a number")
-    (figure, Reading { value, origin })
+    Offer { figure, reading: Reading { value, origin } }
   })
+}
+
+pub fn month_with(words: Str) -> Month {
+  var month = Month(firm())
+  month.record(offers(words))
+  month
+}
+
+pub fn approve_all(edit month: Month) {
+  for center in 0..month.approvals.size {
+    month.approve(center, "Ruth", month.ledger.amount(center) else continue)
+  }
 }

@@ -1,0 +1,98 @@
+// One month's ledger and the approvals of its totals. Figures only change through `record`.
+import ./account { Money }
+import ./layout { Layout }
+import ./ledger { Ledger }
+import ./readings { Origin, Person, Reading, as_cost }
+
+pub data Approval { by: Person, amount: Money }
+
+// There's a place in `approvals` for each center.
+pub type Month { pub readonly ledger: Ledger, pub readonly approvals: List<Approval?> }
+  claim @approvals.size == @ledger.accounts.size
+
+  // Nobody's name stands beside an amount that they didn't approve.
+  claim every center, approval in @approvals {
+    if approval is some(given) { @ledger.amount(center) == given.amount }
+  }
+
+// A reading that's put forward for a figure.
+pub data Offer { figure: Size, reading: Reading }
+
+pub data TooLarge {}
+pub type Unapprovable = not_known | differs(total: Money)
+
+pub fn Month.new(take layout: Layout) -> Month {
+  Month { approvals: List.filled(layout.centers.size, none), ledger: Ledger(layout) }
+}
+
+// An estimate only fills a gap. A system can't undo a person's correction, since it may well go on
+// sending the figure that was wrong.
+table may_replace(offered: Origin, held: Origin) -> Bool {
+  :estimate(_) | _        => false
+  :system      | :hand(_) => false
+  _            | _        => true
+}
+
+// Takes the offers as one correction, so a total in which they cancel out keeps its approval.
+pub fn Month.record(edit self, offers: [Offer]) {
+  require offers.all(offer => offer.figure < @ledger.readings.size)
+  claim if fails { self == old self }
+
+  // Approval is withdrawn from exactly those totals that change.
+  claim every center, approval in old @approvals {
+    @approvals[center]
+      == if @ledger.amount(center) == (old @ledger).amount(center) { approval } else { none }
+  }
+
+  // No figure is forgotten, and none is replaced by an estimate.
+  claim every figure, was in old @ledger.readings { is_kept(was, @ledger.readings[figure]) }
+
+  var readings = @ledger.readings
+  for offer in offers {
+    invariant readings.size == @ledger.readings.size
+    invariant every figure, was in @ledger.readings { is_kept(was, readings[figure]) }
+
+    if readings[offer.figure] is some(held) and not may_replace(offer.reading.origin, held.origin) {
+      continue
+    }
+
+    readings[offer.figure] = offer.reading
+  }
+
+  if not can_be_added_up(readings) { fail TooLarge {} }
+
+  @ledger.rework(readings)
+  for center in 0..@approvals.size {
+    if @approvals[center]?.amount != @ledger.amount(center) { @approvals[center] = none }
+  }
+}
+
+spec fn is_kept(was: Reading?, now: Reading?) -> Bool {
+  was is none or now == was or (now is some(reading) and reading.origin is not :estimate(_))
+}
+
+// No total can be larger than all the expenses and credits together, so if those fit, it does.
+fn can_be_added_up(readings: [Reading?]) -> Bool {
+  var cents: i128 = 0
+  for reading in readings {
+    cost = as_cost(reading) else continue
+    cents += i128(cost.amount.units).abs()
+  }
+
+  cents <= Int.max_value()
+}
+
+// `seen` is the amount that the approver looked at, which a correction may have changed since.
+pub fn Month.approve(edit self, center: Size, take by: Person, seen: Money) {
+  require center < @approvals.size
+  claim succeeds == ((old @ledger).amount(center) == seen)
+  claim @ledger == old @ledger
+  claim every other, approval in old @approvals {
+    @approvals[other]
+      == if succeeds and other == center { Approval { by: old by, amount: seen } } else { approval }
+  }
+
+  total = @ledger.amount(center) else fail Unapprovable.not_known
+  if total != seen { fail Unapprovable.differs(total) }
+  @approvals[center] = Approval { by, amount: total }
+}
