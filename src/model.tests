@@ -1,0 +1,161 @@
+// Compares a month, after each of a run of arrivals and corrections, with a slow model that works
+// everything out afresh from the plan's names. The model calls none of the program's code.
+import ./account { Money, Quantity }
+import ./month { Month, Offer }
+import ./plan { Department, Expense, Measure, Plan, Receiver }
+import ./readings { Origin, Reading, Value }
+import ./samples
+
+// ## Generated firms
+// Of eight centers, the first five are departments. Of eight figures, the first four are expenses.
+
+type Place = Int where 0 <= it < 8
+data Route { skip: Place, by: Place }
+data Firm { expenses_to: [Place; 4], routes: [[Route; 3]; 5] }
+data Arrival { figure: Place, number: i16, is_estimate: Bool }
+
+fn Firm.plan(self) -> Plan {
+  var plan = Plan { expenses: [], product_lines: ["c5", "c6", "c7"] }
+  for at, to in @expenses_to {
+    plan.expenses.push(Expense { name: "f{at}", system: "any", to: "c{to}" })
+    plan.usage.push(Measure { name: "f{at + 4}", system: "any" })
+  }
+
+  for at, routes in @routes {
+    var spread = List<Receiver>()
+    for route in routes {
+      to = "c{at + 1 + route.skip % (7 - at)}"
+      if spread.all(other => other.to != to) {
+        spread.push(Receiver { to, by: "f{4 + route.by % 4}" })
+      }
+    }
+
+    plan.departments.push(Department { name: "c{at}", spread })
+  }
+
+  plan
+}
+
+// Usage is kept small, so that ties and zeros are common.
+fn Arrival.units(self) -> Int {
+  if @figure < 4 { @number } else { Int(@number).abs() % 7 }
+}
+
+fn Arrival.offer(self) -> Offer {
+  value: Value = if @figure < 4 {
+    :money(Money.units(@units()))
+  } else {
+    :quantity(Quantity.units(@units()))
+  }
+
+  origin: Origin = if @is_estimate { :estimate("Ruth") } else { :system }
+  Offer { figure: @figure, reading: Reading { value, origin } }
+}
+
+// ## The model
+
+data Known { units: Int = 0, is_marked: Bool = false }
+
+fn model_totals(plan: Plan, figures: Map<Text, Known>) -> Map<Text, Known> {
+  var totals = Map<Text, Known>()
+  for center in 0..8 { totals["c{center}"] = Known {} }
+  for expense in plan.expenses { charge(edit totals, expense.to, figures.get(expense.name)) }
+
+  for department in plan.departments {
+    shares = model_shares(department, totals, figures)
+    for at, receiver in department.spread {
+      charge(edit totals, receiver.to, shares.map(known => known[at]))
+    }
+  }
+
+  totals
+}
+
+// A total that's charged an unknown cost becomes unknown, and leaves the map.
+fn charge(edit totals: Map<Text, Known>, name: Str, cost: Known?) {
+  if cost is some(known) and totals.get(name) is some(total) {
+    totals[name] = Known {
+      units: total.units + known.units,
+      is_marked: total.is_marked or known.is_marked,
+    }
+  } else {
+    _ = totals.swap_remove(name)
+  }
+}
+
+fn model_shares(
+  department: Department,
+  totals: Map<Text, Known>,
+  figures: Map<Text, Known>,
+) -> List<Known>? {
+  total = try totals.get(department.name)
+  var weights = List<Int>(), is_marked = total.is_marked
+  for receiver in department.spread {
+    used = try figures.get(receiver.by)
+    weights.push(used.units)
+    if used.is_marked { is_marked = true }
+  }
+
+  if total.units == 0 { return weights.map(_ => Known { is_marked }) }
+  if weights.sum() == 0 { return none }
+
+  var cents = weights.map(weight => total.units * weight / weights.sum())
+  var lost = weights.map(weight => total.units.abs() * weight % weights.sum())
+  while cents.sum() != total.units {
+    var most = 0
+    for at, remainder in lost {
+      if remainder > lost[most] { most = at }
+    }
+
+    cents[most] += total.units.sign()
+    lost[most] = -1
+  }
+
+  cents.map(units => Known { units, is_marked })
+}
+
+// ## The comparison
+
+fn compare(firm: Firm, corrections: [List<Arrival>]) {
+  plan = firm.plan()
+  var month = Month(plan.layout()), figures = Map<Text, Known>()
+  for arrivals in corrections {
+    before = model_totals(plan, figures)
+    for arrival in arrivals {
+      name = "f{arrival.figure}"
+      if not (arrival.is_estimate and figures.has(name)) {
+        figures[name] = Known { units: arrival.units(), is_marked: arrival.is_estimate }
+      }
+    }
+
+    after = model_totals(plan, figures)
+    samples.approve_all(edit month)
+    month.record(arrivals.map(arrival => arrival.offer()))
+
+    for center, account in month.ledger.accounts {
+      (was, now) = (before.get("c{center}"), after.get("c{center}"))
+      expect account.total?.amount.units == now?.units
+      expect account.total?.is_estimated == now?.is_marked
+      expect (month.approvals[center] is not none) == (was is not none and was?.units == now?.units)
+    }
+
+    if after.size == 8 {
+      spent = plan.expenses.sum(expense => figures.get(expense.name)?.units else 0)
+      expect month.ledger.accounts[5..].sum(line => line.total?.amount.units else 0) == spent
+    }
+  }
+}
+
+test "figures that trickle in match the model" (firm: Firm, arrivals: List<Arrival>) {
+  compare(firm, arrivals.map(arrival => List.filled(1, arrival)))
+}
+
+test "corrections to a whole month match the model" (
+  firm: Firm,
+  first: [Arrival; 8],
+  corrections: List<List<Arrival>>,
+) {
+  var every_figure = List<Arrival>()
+  for figure in 0..8 { every_figure.push(Arrival { ..first[figure], figure }) }
+  compare(firm, List.filled(1, every_figure) + corrections)
+}
