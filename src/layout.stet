@@ -36,6 +36,13 @@ pub data Layout { figures: List<Figure>, centers: List<Center> }
       }
   }
 
+pub fn Layout.source_name(self, source: Source) -> Name {
+  match source {
+    :expense(figure) => @figures[figure].name
+    :share(center, _) => @centers[center].name
+  }
+}
+
 pub fn Layout.figures_by_name(self) -> Map<Text, Size> {
   positions(@figures.map(figure => figure.name))
 }

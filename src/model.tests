@@ -1,6 +1,7 @@
 // Compares a month, after each of a run of arrivals and corrections, with a slow model that works
 // everything out afresh from the plan's names. The model calls none of the program's code.
 import ./account { Money, Quantity }
+import ./journal
 import ./month { Month, Offer }
 import ./plan { Department, Expense, Measure, Plan, Receiver }
 import ./readings { Origin, Reading, Value }
@@ -116,9 +117,21 @@ fn model_shares(
 
 // ## The comparison
 
+// Keeps the postings that haven't been reversed, as an auditor would.
+fn replay(edit standing: List<journal.Posting>, changes: [journal.Change]) {
+  for change in changes {
+    if change is :posted(posting) { standing.push(posting) }
+    if change is :reversed(posting) {
+      expect not changes.has(:posted(posting))
+      _ = standing.remove(standing.find(posting) else panic("this was never posted"))
+    }
+  }
+}
+
 fn compare(firm: Firm, corrections: [List<Arrival>]) {
   plan = firm.plan()
   var month = Month(plan.layout()), figures = Map<Text, Known>()
+  var standing = List<journal.Posting>()
   for arrivals in corrections {
     before = model_totals(plan, figures)
     for arrival in arrivals {
@@ -130,13 +143,19 @@ fn compare(firm: Firm, corrections: [List<Arrival>]) {
 
     after = model_totals(plan, figures)
     samples.approve_all(edit month)
+    earlier = copy month
     month.record(arrivals.map(arrival => arrival.offer()))
+    replay(edit standing, journal.changes(earlier, month))
 
     for center, account in month.ledger.accounts {
       (was, now) = (before.get("c{center}"), after.get("c{center}"))
       expect account.total?.amount.units == now?.units
       expect account.total?.is_estimated == now?.is_marked
       expect (month.approvals[center] is not none) == (was is not none and was?.units == now?.units)
+      if now is some(total) {
+        posted = standing.filter(posting => posting.to == "c{center}")
+        expect posted.sum(posting => posting.amount.units) == total.units
+      }
     }
 
     if after.size == 8 {

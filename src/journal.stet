@@ -1,0 +1,85 @@
+// The audit trail of a month. Entries are only added: a posting is redone by reversing it and
+// posting the new amount.
+import ./account { Money }
+import ./layout { Name }
+import ./ledger { Ledger }
+import ./month { Approval, Month }
+import ./readings { Reading }
+
+pub data Entry { at: Moment, changes: List<Change> }
+
+pub type Change =
+  | figure(name: Name, reading: Reading)
+  | reversed(Posting)
+  | posted(Posting)
+  | withdrawn(total: Name, approval: Approval)
+  | approved(total: Name, approval: Approval)
+
+// An expense that's charged to a center, or one share of a department's spread.
+pub data Posting { from: Name, to: Name, amount: Money }
+
+// Lists the differences between two states of the same month.
+pub fn changes(was: Month, now: Month) -> List<Change> {
+  figure_changes(was.ledger, now.ledger)
+    + posting_changes(was.ledger, now.ledger)
+    + approval_changes(was, now)
+}
+
+fn figure_changes(was: Ledger, now: Ledger) -> List<Change> {
+  var found = List<Change>()
+  for at, figure in now.layout.figures {
+    if now.readings[at] is some(reading) and was.readings[at] != reading {
+      found.push(:figure(figure.name, reading))
+    }
+  }
+
+  found
+}
+
+fn posting_changes(was: Ledger, now: Ledger) -> List<Change> {
+  var found = List<Change>()
+  for at, center in now.layout.centers {
+    for position, source in center.sources {
+      before = was.accounts[at].costs[position]?.amount
+      after = now.accounts[at].costs[position]?.amount
+      if before == after { continue }
+
+      from = now.layout.source_name(source)
+      if before is some(amount) {
+        found.push(:reversed(Posting { from, to: center.name, amount }))
+      }
+
+      if after is some(amount) {
+        found.push(:posted(Posting { from, to: center.name, amount }))
+      }
+    }
+  }
+
+  found
+}
+
+fn approval_changes(was: Month, now: Month) -> List<Change> {
+  var found = List<Change>()
+  for at, center in now.ledger.layout.centers {
+    if was.approvals[at] == now.approvals[at] { continue }
+    if now.approvals[at] is some(approval) {
+      found.push(:approved(center.name, approval))
+    } else if was.approvals[at] is some(approval) {
+      found.push(:withdrawn(center.name, approval))
+    }
+  }
+
+  found
+}
+
+pub fn Change.line(self) -> Text {
+  match self {
+    :figure(name, reading) =>
+      "figure {name} = {reading.value.number()} ({reading.origin.describe()})"
+    :reversed(posting) => "reverse {posting.amount} from {posting.from} to {posting.to}"
+    :posted(posting) => "post {posting.amount} from {posting.from} to {posting.to}"
+    :withdrawn(total, approval) =>
+      "withdraw approval of {total} at {approval.amount} ({approval.by})"
+    :approved(total, approval) => "approve {total} at {approval.amount} ({approval.by})"
+  }
+}
