@@ -45,6 +45,11 @@ pub fn Account.new(take costs: List<Cost?>, take usage: List<Usage?>) -> Account
   Account { costs, usage, total, shares: spread(total, known_usage) }
 }
 
+// Whether a department has all that it was waiting for, and still can't be spread.
+pub fn Account.is_stranded(self) -> Bool {
+  @total is not none and @shares is none and not @usage.is_empty() and not @usage.has(none)
+}
+
 pub fn all_known<T: Copy + Equal>(items: [T?]) -> List<T>? {
   claim (result is not none) == items.all(item => item is not none)
   claim if result is some(known) {

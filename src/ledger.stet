@@ -84,6 +84,19 @@ pub fn Ledger.rework(edit self, take readings: List<Reading?>) {
 
 pub fn Ledger.amount(self, center: Size) -> Money? { @accounts[center].total?.amount }
 
+pub fn Ledger.is_closed(self) -> Bool {
+  not @readings.has(none) and @accounts.all(account => account.total is not none)
+}
+
+pub fn Ledger.missing_figures(self) -> List<Size> {
+  var missing = List<Size>()
+  for figure, reading in @readings {
+    if reading is none { missing.push(figure) }
+  }
+
+  missing
+}
+
 // ## Marks
 // These say what rests on an estimate from the layout and the readings alone, without any account.
 

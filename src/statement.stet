@@ -1,0 +1,116 @@
+// The statement that the accounts office reads.
+import time { YearMonth }
+import unicode
+import ./account { Cost, add_up, all_known }
+import ./ledger { Ledger }
+import ./month { Month }
+import ./readings { as_cost }
+
+type Row = List<Text>
+
+pub fn render(period: YearMonth, month: Month) -> Text {
+  ledger = month.ledger
+  var text =
+    "Cost statement for {period}: {if ledger.is_closed() { "closed" } else { "NOT CLOSED" }}\n"
+  text += unicode.format_table(total_rows(month), [:left, :right])
+
+  estimates = estimate_rows(ledger)
+  if estimates.is_empty() {
+    text += "\nEstimates to correct next month: none\n"
+  } else {
+    text += "\nEstimates to correct next month (* marks what rests on one)\n"
+    text += unicode.format_table(estimates, [:left, :right])
+  }
+
+  if not ledger.is_closed() {
+    text += "\nHeld up because\n"
+    for reason in holdups(ledger) { text += "  {reason}\n" }
+  }
+
+  text
+}
+
+fn total_rows(month: Month) -> List<Row> {
+  var product_lines = List<Row>(), departments = List<Row>()
+  for at, center in month.ledger.layout.centers {
+    edit rows = if center.is_product_line() { product_lines } else { departments }
+    rows += center_rows(month, at)
+  }
+
+  section("Product lines", product_lines)
+    + section("Departments", departments)
+    + section("Reconciliation", reconciliation_rows(month.ledger))
+}
+
+fn section(title: Str, take rows: List<Row>) -> List<Row> {
+  heading: List<Row> = [[], [title]]
+  if rows.is_empty() { rows } else { heading + rows }
+}
+
+// A center's total, and below it the postings that make it up.
+fn center_rows(month: Month, at: Size) -> List<Row> {
+  layout = month.ledger.layout
+  account = month.ledger.accounts[at]
+  var heading = cost_row("  {layout.centers[at].name}", account.total)
+  if month.approvals[at] is some(approval) {
+    heading.push("approved by {approval.by}")
+  } else if account.total is not none {
+    heading.push("not approved")
+  }
+
+  var rows: List<Row> = [heading]
+  for position, source in layout.centers[at].sources {
+    rows.push(cost_row("    {layout.source_name(source)}", account.costs[position]))
+  }
+
+  rows
+}
+
+fn reconciliation_rows(ledger: Ledger) -> List<Row> {
+  var line_totals = List<Cost?>()
+  for at, center in ledger.layout.centers {
+    if center.is_product_line() { line_totals.push(ledger.accounts[at].total) }
+  }
+
+  charged = add_up(all_known(line_totals) else return [])
+  spent = add_up(ledger.readings.filter_map(as_cost))
+  if charged.amount != spent.amount { panic("the product lines cost what the firm spent") }
+  [cost_row("  all product lines", charged), cost_row("  all expenses", spent)]
+}
+
+fn cost_row(take label: Text, cost: Cost?) -> Row {
+  known = cost else return [label, "waiting"]
+  [label, known.amount.text(), if known.is_estimated { "*" } else { "" }]
+}
+
+fn estimate_rows(ledger: Ledger) -> List<Row> {
+  var rows = List<Row>()
+  for at, figure in ledger.layout.figures {
+    if ledger.readings[at] is some(reading) and reading.origin is :estimate(person) {
+      rows.push([
+        "  {figure.name}",
+        reading.value.number(),
+        "due from {figure.system}",
+        "approved by {person}",
+      ])
+    }
+  }
+
+  rows
+}
+
+// Lists what someone has to put right, and not the totals that are only waiting for that.
+pub fn holdups(ledger: Ledger) -> List<Text> {
+  var reasons = ledger.missing_figures().map(at => {
+    figure = ledger.layout.figures[at]
+    "{figure.name} hasn't come from {figure.system}"
+  })
+
+  for at, center in ledger.layout.centers {
+    if ledger.accounts[at].is_stranded() {
+      reasons.push("{center.name} can't be spread, since its usage figures are all zero")
+    }
+  }
+
+  reasons
+}
