@@ -1,5 +1,6 @@
 // The arithmetic of one cost center: it adds up the costs that reach it, and splits that total by
 // usage. Throughout, none stands for something that isn't known yet.
+import json { Json }
 
 pub type Money = Decimal(2)
 pub type Quantity = Decimal(6)
@@ -35,6 +36,8 @@ pub type Account {
       share.is_estimated == (total.is_estimated or @usage.any(used => used?.is_estimated == true))
     }
   }
+
+pub Account is Json
 
 pub fn Account.new(take costs: List<Cost?>, take usage: List<Usage?>) -> Account {
   claim result.costs == old costs and result.usage == old usage

@@ -1,4 +1,5 @@
 // Keeps every center's account in step with the figures that are known so far.
+import json { Json }
 import ./account { Account, Cost, Money }
 import ./layout { Center, Layout, Source }
 import ./readings { Reading, as_cost, as_usage }
@@ -15,6 +16,8 @@ pub type Ledger {
   claim every at in 0..@accounts.size {
     is_current(@accounts[at], @layout.centers[at], @readings, @accounts)
   }
+
+pub Ledger is Json
 
 fn is_current(account: Account, center: Center, readings: [Reading?], accounts: [Account]) -> Bool {
   account.costs.size == center.sources.size

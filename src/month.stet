@@ -1,4 +1,5 @@
 // One month's ledger and the approvals of its totals. Figures only change through `record`.
+import json { Json }
 import ./account { Money }
 import ./layout { Layout }
 import ./ledger { Ledger }
@@ -14,6 +15,8 @@ pub type Month { pub readonly ledger: Ledger, pub readonly approvals: List<Appro
   claim every center, approval in @approvals {
     if approval is some(given) { @ledger.amount(center) == given.amount }
   }
+
+pub Month is Json
 
 // A reading that's put forward for a figure.
 pub data Offer { figure: Size, reading: Reading }

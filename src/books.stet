@@ -1,0 +1,65 @@
+// Keeps each month in a file, BOOKS/YYYY-MM/book.json. All changes go through `Shelf.change`.
+import error
+import io
+import json { Json }
+import time { YearMonth }
+import ./journal { Change, Entry }
+import ./layout { Layout }
+import ./month { Month }
+
+pub data Book { month: Month, journal: List<Entry> }
+Book is Json { is_saved = true }
+
+// Where one month's book is kept.
+pub data Shelf { books: Path, period: YearMonth }
+
+// A month as it was saved, and what that changed.
+pub data Saved { month: Month, changes: List<Change> }
+
+fn Shelf.folder(self) -> Path { "{@books}/{@period}" }
+fn Shelf.file(self) -> Path { "{@folder()}/book.json" }
+
+// Begins the month, unless it has begun already. It keeps this layout whatever the plan says later.
+pub fn Shelf.begin(self, layout: Layout) {
+  io.make_folders(@folder())
+  io.update(@file(), contents => {
+    if contents is some(saved) { return copy saved }
+    json.encode(Book { month: Month(layout), journal: [] }).into_bytes()
+  })
+}
+
+pub fn Shelf.read(self) -> Book {
+  @decode(io.read(@file()) catch io.Error { reason: :missing, .. } { fail @not_begun() })
+}
+
+// Saves a change together with its journal entry, or neither. Runs take turns, and each starts from
+// what the last one saved.
+pub fn Shelf.change<E>(self, apply: pure fn(edit Month) fails E) -> Saved {
+  var saved: Saved? = none
+  io.update(@file(), contents => {
+    var book = @decode(contents else fail @not_begun())
+    was = copy book.month
+    apply(edit book.month)
+
+    changes = journal.changes(was, book.month)
+    if not changes.is_empty() { book.journal.push(Entry { at: Clock.now(), changes }) }
+    encoded = json.encode(book).into_bytes()
+    saved = Saved { month: book.month, changes }
+    encoded
+  }) catch io.Error { reason: :missing, .. } {
+    fail @not_begun()
+  }
+
+  saved else panic("an update that succeeds has run its closure")
+}
+
+// Reading tests the claims of Month, Ledger and Account, so sums that don't add up are refused.
+fn Shelf.decode(self, contents: [u8]) -> Book {
+  json.decode_saved<Book>(contents) catch e {
+    fail error.other("the book for {@period} is damaged: {e}")
+  }
+}
+
+fn Shelf.not_begun(self) -> error.Error {
+  error.other("there's no book for {@period}, so run close first")
+}

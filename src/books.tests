@@ -1,0 +1,38 @@
+import system { FakeDisk }
+import ./samples { firm, january, offers }
+
+with Fs, Disk, FileInfo, FileControl = FakeDisk.new()
+
+fn shelf() -> Shelf {
+  Shelf { books: "books", period: YearMonth { year: 2027, month: 1 } }
+}
+
+fn save_january() -> Saved {
+  shelf().begin(firm())
+  shelf().change((edit month) => month.record(offers(january)))
+}
+
+test "a month reads back as it was saved, and beginning it again loses nothing" {
+  saved = save_january()
+  expect save_january().changes.is_empty()
+
+  book = shelf().read()
+  expect book.month == saved.month
+  expect book.journal.size == 1 and book.journal[0].changes == saved.changes
+}
+
+test "a change that fails partway saves nothing" {
+  saved = save_january()
+  expect shelf().change((edit month) => {
+    month.approve(0, "Ruth", 900)
+    month.approve(1, "Ruth", 1)
+  }) fails _
+
+  expect shelf().read().month == saved.month
+}
+
+test "a book whose sums don't add up is refused" {
+  _ = save_january()
+  io.save(shelf().file(), io.read_text(shelf().file()).replace(each("7333.33", "11933.33"), "1.00"))
+  expect shelf().read() fails error.Error { .. }
+}
