@@ -41,6 +41,11 @@ pub fn parse_value(kind: Kind, text: Str) -> Value? {
   }
 }
 
+pub table expected_number(kind: Kind) -> Str {
+  :expense => "an amount in whole cents"
+  :usage   => "a number that isn't negative, with up to 6 decimal places"
+}
+
 pub fn as_cost(reading: Reading?) -> Cost? {
   some(Reading { value: :money(amount), origin }) = reading else return none
   Cost { amount, is_estimated: origin is :estimate(_) }

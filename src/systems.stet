@@ -1,0 +1,43 @@
+// Asks the firm's other systems for their figures.
+import json { Json }
+import time { YearMonth }
+import web
+import ./layout { Layout, Name }
+import ./month { Offer }
+import ./readings { Reading, expected_number, parse_value }
+
+pub data System { name: Name, api: web.Client, cutoff: Duration }
+
+// The figures that a system had ready, and whatever was wrong with its reply.
+pub data Answer { offers: List<Offer> = [], problems: List<Text> = [] }
+
+// Each number is read by itself, so that a bad one doesn't spoil the rest.
+data Reply is Json { month: YearMonth, figures: Map<Text, json.RawJson> }
+
+pub fn System.ask(self, period: YearMonth, layout: Layout) -> Answer {
+  response = @api.get("/{period}.json") catch e { return failed(e.operator_message()) }
+  read_reply(response.body, @name, period, layout)
+}
+
+fn failed(take problem: Text) -> Answer { Answer { problems: [problem] } }
+
+fn read_reply(body: [u8], system: Str, period: YearMonth, layout: Layout) -> Answer {
+  reply = json.decode_strict<Reply>(body, ignores_unknown_names: true) catch e {
+    return failed("its reply can't be read: {e.text()}")
+  }
+
+  if reply.month != period { return failed("it sent the figures for {reply.month}") }
+
+  var answer = Answer {}
+  for at, figure in layout.figures {
+    if figure.system != system { continue }
+    sent = reply.figures.get(figure.name) else continue
+    if parse_value(figure.kind, sent.text()) is some(value) {
+      answer.offers.push(Offer { figure: at, reading: Reading { value, origin: :system } })
+    } else if sent.text() != "null" {
+      answer.problems.push("{figure.name} has to be {expected_number(figure.kind)}")
+    }
+  }
+
+  answer
+}
