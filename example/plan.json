@@ -1,6 +1,7 @@
 {
   "expenses": [
-    {"name": "gas", "system": "utility", "to": "heating"},
+    {"name": "gas", "system": "utility", "to": "heating",
+     "estimate": {"value": 900.00, "approved_by": "Ruth"}},
     {"name": "fitters", "system": "payroll", "to": "maintenance"},
     {"name": "machinists", "system": "payroll", "to": "machining"},
     {"name": "vans", "system": "works", "to": "transport"},
@@ -12,7 +13,8 @@
     {"name": "jobs-machining", "system": "works"},
     {"name": "jobs-pumps", "system": "works"},
     {"name": "hours-pumps", "system": "payroll"},
-    {"name": "hours-valves", "system": "payroll"},
+    {"name": "hours-valves", "system": "payroll",
+     "estimate": {"value": 120, "approved_by": "Tom"}},
     {"name": "miles-valves", "system": "works"},
     {"name": "miles-repairs", "system": "works"}
   ],

@@ -1,7 +1,10 @@
 // The plan that the accounts office writes: its figures, its departments in the order that they're
 // spread, and its product lines.
 import json { Json }
-import ./layout { Center, Figure, Layout, Name, Share, positions }
+import ./account { Money }
+import ./layout { Center, Figure, Kind, Layout, Name, Share, positions }
+import ./month { Offer }
+import ./readings { Person, Reading, Used }
 
 pub data Plan {
   expenses: List<Expense>,
@@ -12,8 +15,9 @@ pub data Plan {
 
 pub Plan is Json
 
-pub data Expense { name: Name, system: Name, to: Name }
-pub data Measure { name: Name, system: Name }
+pub data Expense { name: Name, system: Name, to: Name, estimate: Estimate<Money>? = none }
+pub data Measure { name: Name, system: Name, estimate: Estimate<Used>? = none }
+pub data Estimate<T> { value: T, approved_by: Person }
 pub data Department { name: Name, spread: List<Receiver> }
 pub data Receiver { to: Name, by: Name }
 
@@ -77,4 +81,34 @@ fn distinct_positions(names: [Name]) -> Map<Text, Size> {
   }
 
   by_name
+}
+
+// Returns the approved estimates for one system's figures. They're matched by name, since the
+// layout is the month's, and the plan may have been edited since that month began.
+pub fn Plan.estimates(self, system: Str, layout: Layout) -> List<Offer> {
+  var approved = Map<(Kind, Name), Reading>()
+  for expense in @expenses {
+    estimate = expense.estimate else continue
+    approved[(:expense, expense.name)] = Reading {
+      value: :money(estimate.value),
+      origin: :estimate(estimate.approved_by),
+    }
+  }
+
+  for measure in @usage {
+    estimate = measure.estimate else continue
+    approved[(:usage, measure.name)] = Reading {
+      value: :quantity(estimate.value),
+      origin: :estimate(estimate.approved_by),
+    }
+  }
+
+  var offers = List<Offer>()
+  for at, figure in layout.figures {
+    if figure.system == system and approved.get((figure.kind, figure.name)) is some(reading) {
+      offers.push(Offer { figure: at, reading })
+    }
+  }
+
+  offers
 }

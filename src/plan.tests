@@ -42,3 +42,14 @@ test "nothing is named twice" {
   expect problem(`"repairs"]`, `"repairs", "heating"]`) == "heating is declared twice"
   expect problem(`"to": "repairs"`, `"to": "valves"`) == "transport goes to valves twice"
 }
+
+test "each system has its own estimates, and each needs an approver" {
+  plan = json.decode<Plan>(samples.plan_text())
+  expect plan.estimates("utility", plan.layout()) == samples.offers("gas=900", :estimate("Ruth"))
+  expect plan.estimates("payroll", plan.layout())
+    == samples.offers("hours-valves=120", :estimate("Tom"))
+  expect plan.estimates("works", plan.layout()).is_empty()
+
+  expect problem(`, "approved_by": "Ruth"`, "") fails json.Error { .. }
+  expect problem(`"value": 120`, `"value": -120`) fails json.Error { .. }
+}
