@@ -1,4 +1,10 @@
 {
+  "poll_seconds": 1,
+  "systems": [
+    {"name": "utility", "url": "http://127.0.0.1:8750/utility", "cutoff_seconds": 3},
+    {"name": "payroll", "url": "http://127.0.0.1:8750/payroll", "cutoff_seconds": 10},
+    {"name": "works", "url": "http://127.0.0.1:8750/works", "cutoff_seconds": 10}
+  ],
   "expenses": [
     {"name": "gas", "system": "utility", "to": "heating",
      "estimate": {"value": 900.00, "approved_by": "Ruth"}},

@@ -28,6 +28,13 @@ pub fn Shelf.begin(self, layout: Layout) {
   })
 }
 
+// Only one run may ask the systems at a time, or an old answer could be saved over a newer one.
+pub fn Shelf.lock_for_gathering(self) -> io.Lock {
+  io.lock("{@folder()}/", wait: 0s) catch io.Error { reason: :busy, .. } {
+    fail error.other("another run is already gathering the figures for {@period}")
+  }
+}
+
 pub fn Shelf.read(self) -> Book {
   @decode(io.read(@file()) catch io.Error { reason: :missing, .. } { fail @not_begun() })
 }

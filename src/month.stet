@@ -24,6 +24,10 @@ pub data Offer { figure: Size, reading: Reading }
 pub data TooLarge {}
 pub type Unapprovable = not_known | differs(total: Money)
 
+pub TooLarge is Shown {
+  fn text(self) -> LogLine { "the expenses are too large to add up" }
+}
+
 pub fn Month.new(take layout: Layout) -> Month {
   Month { approvals: List.filled(layout.centers.size, none), ledger: Ledger(layout) }
 }

@@ -1,6 +1,7 @@
 // The plan that the accounts office writes: its figures, its departments in the order that they're
 // spread, and its product lines.
 import json { Json }
+import system { unquoted_line }
 import ./account { Money }
 import ./layout { Center, Figure, Kind, Layout, Name, Share, positions }
 import ./month { Offer }
@@ -23,7 +24,11 @@ pub data Receiver { to: Name, by: Name }
 
 pub data BadPlan { message: Text }
 
-fn bad(take message: Text) -> BadPlan { BadPlan { message } }
+pub BadPlan is Shown {
+  fn text(self) -> LogLine { "in the plan, {unquoted_line(@message)}" }
+}
+
+pub fn bad(take message: Text) -> BadPlan { BadPlan { message } }
 
 // Resolves the plan's names. Fails unless every cost has a way to reach the product lines.
 pub fn Plan.layout(self) -> Layout {
@@ -74,7 +79,7 @@ fn find_receiver(center_at: Map<Text, Size>, sender: Str, receiver: Str) -> Size
     else fail bad("{sender} goes to {receiver}, which isn't a department or a product line")
 }
 
-fn distinct_positions(names: [Name]) -> Map<Text, Size> {
+pub fn distinct_positions(names: [Name]) -> Map<Text, Size> {
   by_name = positions(names)
   for at, name in names {
     if by_name.get(name) != at { fail bad("{name} is declared twice") }

@@ -1,0 +1,103 @@
+// Gathers a month's figures from all of the systems at once. Each system has a task that asks it,
+// and one that watches its cutoff. They report to a single task, which does all the posting.
+import io
+import queue
+import tasks
+import time { YearMonth }
+import ./books { Shelf }
+import ./config { Config }
+import ./layout { Layout }
+import ./ledger { Ledger }
+import ./month { Month, TooLarge }
+import ./systems { Answer, System }
+
+type Event = answered(system: Text, answer: Answer) | cutoff(system: Text)
+
+shared port Events = queue.Queue<Event> { handle }
+
+fn events(take request: queue.Request<Event>) -> queue.Response<Event> { Events.handle(request) }
+
+// Returns once the month is closed, or there's nothing left to wait for. Each answer is saved as it
+// comes, so a run that's stopped can simply be started again.
+pub fn close(shelf: Shelf, config: Config) -> Month {
+  shelf.begin(config.layout)
+  _turn = shelf.lock_for_gathering()
+
+  month = shelf.read().month
+  layout = month.ledger.layout
+  if layout != config.layout {
+    io.print_error("{shelf.period} keeps the figures and spreads that the plan had when it began")
+  }
+
+  if month.ledger.is_closed() { return month }
+
+  with Events = queue.Queue<Event>.new(2 * config.systems.size) {
+    tasks.cancel_when(
+      () => post_arrivals(shelf, config, month),
+      () => tasks.each_index(config.systems.size, at => {
+        system = config.systems[at]
+        _ = tasks.all(
+          () => keep_asking(system, shelf.period, layout, config.poll),
+          () => watch_cutoff(system),
+        )
+      }),
+    )
+  }
+}
+
+// Goes on past the cutoff, so that a late figure replaces its estimate if the month is still open.
+fn keep_asking(system: System, period: YearMonth, layout: Layout, poll: Duration) {
+  var previous: Answer? = none
+  loop {
+    answer = system.ask(period, layout)
+    if previous != answer and not queue.put(events, :answered(system.name, answer)) { return }
+    previous = answer
+    if tasks.sleep(poll) is not :woke { return }
+  }
+}
+
+fn watch_cutoff(system: System) {
+  if tasks.sleep(system.cutoff) is :woke { _ = queue.put(events, :cutoff(system.name)) }
+}
+
+fn post_arrivals(shelf: Shelf, config: Config, take month: Month) -> Month {
+  var before_cutoff = Set.of(config.systems.map(system => Text(system.name)))
+  var unheard = copy before_cutoff
+  while is_worth_waiting(month.ledger, before_cutoff, unheard) {
+    month = match tasks.limit_waits(config.poll, () => queue.pop(events)) {
+      :ok(:answered(system, answer)) => {
+        unheard.swap_remove(system)
+        post(shelf, system, answer)
+      }
+      :ok(:cutoff(system)) => {
+        before_cutoff.swap_remove(system)
+        post(shelf, system, Answer { offers: config.plan.estimates(system, month.ledger.layout) })
+      }
+      // All is quiet, but someone may have entered a figure by hand.
+      :not_yet => shelf.read().month
+      :done => panic("nothing closes the queue")
+    }
+  }
+
+  month
+}
+
+// A system is waited for until its cutoff, if it owes a figure or hasn't been heard in this run.
+fn is_worth_waiting(ledger: Ledger, before_cutoff: Set<Text>, unheard: Set<Text>) -> Bool {
+  owing = Set.of(ledger.missing_figures().map(at => Text(ledger.layout.figures[at].system)))
+  not ledger.is_closed() and before_cutoff.has_any(owing.union(unheard))
+}
+
+fn post(shelf: Shelf, system: Str, answer: Answer) -> Month {
+  for problem in answer.problems { tell(system, problem) }
+
+  saved = shelf.change((edit month) => month.record(answer.offers)) catch TooLarge(refusal) {
+    tell(system, "{refusal.text()}")
+    return shelf.read().month
+  }
+
+  for change in saved.changes { tell(system, change.line()) }
+  saved.month
+}
+
+fn tell(system: Str, news: Str) { io.print_error("{system}: {news}") }
