@@ -72,6 +72,15 @@ fn approval_changes(was: Month, now: Month) -> List<Change> {
   found
 }
 
+pub fn render(entries: [Entry]) -> Text {
+  entries.map(entry => "{entry.at}\n{describe(entry.changes)}").join("\n")
+}
+
+pub fn describe(made: [Change]) -> Text {
+  if made.is_empty() { return "nothing changed\n" }
+  made.map(change => "{change.line()}\n").join("")
+}
+
 pub fn Change.line(self) -> Text {
   match self {
     :figure(name, reading) =>

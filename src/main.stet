@@ -1,14 +1,19 @@
 // costclose COMMAND MONTH …
 //
-// Exits with 0 on success, 1 if the month isn't closed after a close, and 2 for any failure.
+// Exits with 0 on success, 1 if the month isn't closed after a close or a correction, and 2 for
+// any failure.
 import cli
 import client
 import io
 import settings
 import time { YearMonth }
-import ./books { Shelf }
+import ./books { Saved, Shelf }
+import ./clerk
 import ./config { Config, PlanFile }
 import ./gather
+import ./journal
+import ./month { Month }
+import ./readings { Person }
 import ./statement
 
 // Works out what each product line cost in a month, such as 2027-01.
@@ -19,10 +24,17 @@ data Options {
 }
 
 type Command =
-  | close(month: YearMonth)      // gather the figures, spread the costs and print the statement
+  | close(month: YearMonth)  // gather the figures, spread the costs and print the statement
   | statement(month: YearMonth)  // print the statement as it stands
+  | approve(month: YearMonth, totals: Pairs, Signature)  // approve totals, given as NAME=AMOUNT
+  | correct(month: YearMonth, figures: Pairs, Signature)  // enter figures, given as NAME=NUMBER
+  | journal(month: YearMonth)  // print every figure, posting and approval so far
+
+type Pairs = List<Text> where it.size > 0
+data Signature { by: Person }
 
 Options is cli.Cli { books as "--books FOLDER", command as "COMMAND" }
+Signature is cli.Cli { by as "--by PERSON" }
 
 fn Options.shelf(self, period: YearMonth) -> Shelf {
   Shelf { books: @books?.path() else "books", period }
@@ -39,14 +51,42 @@ fn load_config() -> Config {
 fn close(shelf: Shelf) -> u8 {
   month = gather.close(shelf, load_config())
   io.write_stdout(statement.render(shelf.period, month))
+  exit_code(month)
+}
+
+fn report_correction(period: YearMonth, saved: Saved) {
+  io.write_stdout(journal.describe(saved.changes))
+  for reason in statement.holdups(saved.month.ledger) {
+    io.print_error("{period} isn't closed: {reason}")
+  }
+}
+
+fn correct(shelf: Shelf, figures: [Text], by: Person) -> u8 {
+  saved = shelf.change((edit month) => clerk.correct(edit month, figures, by))
+  report_correction(shelf.period, saved)
+  exit_code(saved.month)
+}
+
+fn approve(shelf: Shelf, totals: [Text], by: Person) {
+  saved = shelf.change((edit month) => clerk.approve(edit month, totals, by))
+  io.write_stdout(journal.describe(saved.changes))
+}
+
+fn print_statement(shelf: Shelf) {
+  io.write_stdout(statement.render(shelf.period, shelf.read().month))
+}
+
+fn exit_code(month: Month) -> u8 {
   if month.ledger.is_closed() { 0 } else { 1 }
 }
 
 fn run(options: Options) -> u8 {
   match options.command {
     :close(period) => return close(options.shelf(period))
-    :statement(period) =>
-      io.write_stdout(statement.render(period, options.shelf(period).read().month))
+    :statement(period) => print_statement(options.shelf(period))
+    :approve(period, totals, signed) => approve(options.shelf(period), totals, signed.by)
+    :correct(period, figures, signed) => return correct(options.shelf(period), figures, signed.by)
+    :journal(period) => io.write_stdout(journal.render(options.shelf(period).read().journal))
   }
 
   0

@@ -1,7 +1,8 @@
 // These tests run the real main against the example firm's three systems, on a simulated disk,
 // network and clock. The utility's cutoff is 3 s, and the others' is 10 s.
 import server/scenarios {
-  CommandResult, FakeResponse, PeerRequest, Peers, peer_address, run_command, set_peer, write_file,
+  CommandResult, FakeResponse, PeerRequest, Peers, peer_address, run_command, set_peer,
+  start_command, wait, write_file,
 }
 import ./samples { january, month_with }
 
@@ -131,5 +132,82 @@ test "a bad plan is refused before the month begins" {
       == refusal("in the plan, the url of works isn't a plain http or https address")
     expect run_command("statement 2027-01")
       == refusal("there's no book for 2027-01, so run close first")
+  })
+}
+
+// ## Corrections and approvals
+
+test "a correction withdraws an approval for good, and leaves the others" {
+  at_the_firm(() => {
+    _ = run_command("close 2027-01")
+    expect run_command("approve 2027-01 pumps=11933.33 repairs=200 --by Ruth").exit_code == 0
+    redone = """
+      figure vans = 600.00 (entered by Tom)
+      reverse 500.00 from vans to transport
+      post 600.00 from vans to transport
+      reverse 300.00 from transport to valves
+      post 360.00 from transport to valves
+      reverse 200.00 from transport to repairs
+      post 240.00 from transport to repairs
+      withdraw approval of repairs at 200.00 (Ruth)
+
+      """
+    expect run_command("correct 2027-01 vans=600 --by Tom") == CommandResult { stdout: redone }
+    expect run_command("journal 2027-01").stdout.ends_with(redone)
+
+    _ = run_command("correct 2027-01 vans=500 --by Tom")
+    expect run_command("statement 2027-01").stdout
+      == statement_of(january).replace("11933.33    not approved", "11933.33    approved by Ruth")
+  })
+}
+
+table Mistake | arguments: Str                           | message: Str {
+  no_figure   | "correct 2027-01 vans=1 tea=1"           | "there's no figure called tea"
+  twice       | "correct 2027-01 vans=1 vans=2"          | "vans is given twice"
+  part_cent   | "correct 2027-01 vans=1.001"             | "vans has to be an amount in whole cents"
+  too_large   | "correct 2027-01 vans=92233720368547758" | "the expenses are too large to add up"
+  no_book     | "correct 2027-02 vans=1"                 | "there's no book for 2027-02, so run close first"
+  no_amount   | "approve 2027-01 pumps"                  | "expected NAME=NUMBER, not pumps"
+  no_total    | "approve 2027-01 gas=900"                | "there's no total called gas"
+  stale       | "approve 2027-01 repairs=200 pumps=1"    | "pumps comes to 11933.33, not 1.00"
+}
+
+test "a command with a mistake in it changes nothing" {
+  at_the_firm(() => {
+    _ = run_command("close 2027-01")
+    for mistake in Mistake.all {
+      expect run_command("{mistake.arguments} --by Tom") == refusal(mistake.message)
+    }
+
+    expect run_command("statement 2027-01").stdout == statement_of(january)
+  })
+}
+
+test "a correction that strands a cost opens the month again" {
+  at_the_firm(() => {
+    _ = run_command("close 2027-01")
+    outcome = run_command("correct 2027-01 miles-valves=0 miles-repairs=0 --by Tom")
+    expect outcome.exit_code == 1 and outcome.stderr.contains("transport can't be spread")
+    expect run_command("correct 2027-01 miles-valves=1 --by Tom").exit_code == 0
+  })
+}
+
+test "a close takes in late figures and other people's work while it waits" {
+  at_the_firm(() => {
+    Peers.ready["utility"] = ""
+    Peers.ready["works"] = samples.works.replace("vans=500", "")
+    closing = start_command("close 2027-01")
+    wait(4s)
+    expect run_command("approve 2027-01 heating=900 --by Ruth").exit_code == 0
+    expect run_command("close 2027-01")
+      == refusal("another run is already gathering the figures for 2027-01")
+
+    Peers.ready["utility"] = "gas=930"
+    wait(2s)
+    expect closing.stderr().contains("utility: withdraw approval of heating at 900.00 (Ruth)\n")
+
+    expect run_command("correct 2027-01 vans=500 --by Tom").exit_code == 0
+    expect closing.wait_for_exit(2s) == 0
+    expect closing.stdout() == statement_of("{january} gas=930")
   })
 }
