@@ -1,15 +1,18 @@
-// Gathers a month's figures from all of the systems at once. Each system has a task that asks it,
-// and one that watches its cutoff. They report to a single task, which does all the posting.
+// Gathers a month's figures from all of the systems at once.
 import io
 import queue
 import tasks
 import time { YearMonth }
-import ./books { Shelf }
+import ./books { Saved, Shelf }
 import ./config { Config }
 import ./layout { Layout }
 import ./ledger { Ledger }
-import ./month { Month, TooLarge }
+import ./month { Month, Offer, TooLarge }
 import ./systems { Answer, System }
+
+// ## Closing
+// Each system has a task that asks it, and one that watches its cutoff. They report to a single
+// task, which does all the posting.
 
 type Event = answered(system: Text, answer: Answer) | cutoff(system: Text)
 
@@ -98,6 +101,40 @@ fn post(shelf: Shelf, system: Str, answer: Answer) -> Month {
 
   for change in saved.changes { tell(system, change.line()) }
   saved.month
+}
+
+// ## Late corrections
+
+pub data Refreshed { saved: Saved, had_problems: Bool }
+
+// Asks each system once. Their answers make one correction, so that a cost which has only moved
+// from one system to another doesn't disturb its total's approval.
+pub fn refresh(shelf: Shelf, systems: [System]) -> Refreshed {
+  layout = shelf.read().month.ledger.layout
+  _turn = shelf.lock_for_gathering()
+
+  answers = tasks.map(systems, system => system.ask(shelf.period, layout))
+  for at, answer in answers {
+    for problem in answer.problems { tell(systems[at].name, problem) }
+  }
+
+  offers = answers.flat_map(answer => answer.offers)
+  saved = shelf.change((edit month) => month.record(offers))
+  tell_overruled(offers, saved.month.ledger)
+  Refreshed { saved, had_problems: answers.any(answer => not answer.problems.is_empty()) }
+}
+
+fn tell_overruled(offers: [Offer], ledger: Ledger) {
+  for offer in offers {
+    figure = ledger.layout.figures[offer.figure]
+    if ledger.readings[offer.figure] is some(held) and held.value != offer.reading.value {
+      kept = "{held.value.number()} ({held.origin.describe()})"
+      tell(
+        figure.system,
+        "it has {figure.name} at {offer.reading.value.number()}, but {kept} stands",
+      )
+    }
+  }
 }
 
 fn tell(system: Str, news: Str) { io.print_error("{system}: {news}") }

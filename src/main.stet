@@ -1,7 +1,7 @@
 // costclose COMMAND MONTH …
 //
-// Exits with 0 on success, 1 if the month isn't closed after a close or a correction, and 2 for
-// any failure.
+// Exits with 0 on success and 2 on a failure. 1 means that the figures need attention: the month
+// isn't closed, or a refresh had trouble with a system.
 import cli
 import client
 import io
@@ -27,6 +27,7 @@ type Command =
   | close(month: YearMonth)  // gather the figures, spread the costs and print the statement
   | statement(month: YearMonth)  // print the statement as it stands
   | approve(month: YearMonth, totals: Pairs, Signature)  // approve totals, given as NAME=AMOUNT
+  | refresh(month: YearMonth)  // ask the systems again, for late figures and corrections
   | correct(month: YearMonth, figures: Pairs, Signature)  // enter figures, given as NAME=NUMBER
   | journal(month: YearMonth)  // print every figure, posting and approval so far
 
@@ -61,6 +62,12 @@ fn report_correction(period: YearMonth, saved: Saved) {
   }
 }
 
+fn refresh(shelf: Shelf) -> u8 {
+  refreshed = gather.refresh(shelf, load_config().systems)
+  report_correction(shelf.period, refreshed.saved)
+  if refreshed.had_problems { 1 } else { exit_code(refreshed.saved.month) }
+}
+
 fn correct(shelf: Shelf, figures: [Text], by: Person) -> u8 {
   saved = shelf.change((edit month) => clerk.correct(edit month, figures, by))
   report_correction(shelf.period, saved)
@@ -85,6 +92,7 @@ fn run(options: Options) -> u8 {
     :close(period) => return close(options.shelf(period))
     :statement(period) => print_statement(options.shelf(period))
     :approve(period, totals, signed) => approve(options.shelf(period), totals, signed.by)
+    :refresh(period) => return refresh(options.shelf(period))
     :correct(period, figures, signed) => return correct(options.shelf(period), figures, signed.by)
     :journal(period) => io.write_stdout(journal.render(options.shelf(period).read().journal))
   }

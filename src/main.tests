@@ -211,3 +211,42 @@ test "a close takes in late figures and other people's work while it waits" {
     expect closing.stdout() == statement_of("{january} gas=930")
   })
 }
+
+// ## Refreshing
+
+test "a refresh replaces an estimate once its figure has come" {
+  at_the_firm(() => {
+    set_peer("utility", :status(503))
+    _ = run_command("close 2027-01")
+    early = run_command("refresh 2027-01")
+    expect early.exit_code == 1 and early.stdout == "nothing changed\n"
+    expect early.stderr.starts_with("utility: ")
+
+    set_peer("utility", :ok)
+    Peers.ready["utility"] = "gas=930"
+    expect run_command("refresh 2027-01").exit_code == 0
+    expect run_command("statement 2027-01").stdout == statement_of("{january} gas=930")
+  })
+}
+
+test "corrections from two systems that cancel out in a total leave it approved" {
+  at_the_firm(() => {
+    _ = run_command("close 2027-01")
+    _ = run_command("approve 2027-01 heating=900 maintenance=3000 pumps=11933.33 --by Ruth")
+    Peers.ready["utility"] = "gas=1200"
+    Peers.ready["payroll"] = "fitters=2600 machinists=7800"
+    report = run_command("refresh 2027-01").stdout
+    expect report.count("withdraw") == 1 and report.contains("withdraw approval of heating")
+  })
+}
+
+test "a refresh doesn't undo a person's correction" {
+  at_the_firm(() => {
+    _ = run_command("close 2027-01")
+    _ = run_command("correct 2027-01 vans=600 --by Tom")
+    expect run_command("refresh 2027-01") == CommandResult {
+      stdout: "nothing changed\n",
+      stderr: "works: it has vans at 500.00, but 600.00 (entered by Tom) stands\n",
+    }
+  })
+}
