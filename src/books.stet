@@ -21,7 +21,10 @@ fn Shelf.file(self) -> Path { "{@folder()}/book.json" }
 
 // Begins the month, unless it has begun already. It keeps this layout whatever the plan says later.
 pub fn Shelf.begin(self, layout: Layout) {
+  // A failed run may have left these folders unsynced, and each call mends only its deepest.
+  io.make_folders(@books)
   io.make_folders(@folder())
+
   io.update(@file(), contents => {
     if contents is some(saved) { return copy saved }
     json.encode(Book { month: Month(layout), journal: [] }).into_bytes()

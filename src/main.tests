@@ -1,8 +1,8 @@
 // These tests run the real main against the example firm's three systems, on a simulated disk,
 // network and clock. The utility's cutoff is 3 s, and the others' is 10 s.
 import server/scenarios {
-  CommandResult, FakeResponse, PeerRequest, Peers, peer_address, run_command, set_peer,
-  start_command, wait, write_file,
+  CommandResult, FakeResponse, PeerRequest, Peers, check_all_or_nothing, check_concurrent,
+  peer_address, run_command, set_peer, start_command, wait, write_file,
 }
 import ./samples { january, month_with }
 
@@ -248,5 +248,58 @@ test "a refresh doesn't undo a person's correction" {
       stdout: "nothing changed\n",
       stderr: "works: it has vans at 500.00, but 600.00 (entered by Tom) stands\n",
     }
+  })
+}
+
+// ## Failures, and several people at once
+
+const reads: List<Text> = ["statement 2027-01"]
+
+table Work  | arguments: Str {
+  approve   | "approve 2027-01 repairs=200 --by Ruth"
+  correct   | "correct 2027-01 vans=600 --by Tom"
+  refresh   | "refresh 2027-01"
+  statement | "statement 2027-01"
+}
+
+// The month is closed, and the utility has a correction waiting.
+fn after_close(scene: fn()) {
+  at_the_firm(() => {
+    expect run_command("close 2027-01").exit_code == 0
+    Peers.ready["utility"] = "gas=930"
+    scene()
+  })
+}
+
+test "two commands at once act as if one ran after the other" (first: Work, second: Work) {
+  after_close(() => check_concurrent(first.arguments, second.arguments, reads, busy: [
+    "already gathering",
+  ]))
+}
+
+test "whatever fails, a change is saved whole or not at all" {
+  work = each(Work.approve, Work.correct, Work.refresh)
+  after_close(() => check_all_or_nothing(work.arguments, reads: reads))
+}
+
+test "whatever fails during a close, running it again and refreshing gives the true statement" {
+  at_the_firm(() => {
+    outcome = simulate(() => run_command("close 2027-01"))
+    if outcome.exit_code == 0 and not outcome.stdout.contains("*") {
+      expect outcome.stdout == statement_of(january)
+    }
+
+    expect run_command("close 2027-01").exit_code == 0
+    expect run_command("refresh 2027-01").exit_code == 0
+    expect run_command("statement 2027-01").stdout == statement_of(january)
+  })
+}
+
+test "a closed month survives a power cut, though an earlier run failed to sync its folder" {
+  at_the_firm(() => {
+    faults = "error(Disk.sync_yielding, 1, failed(other)), late_power_loss(after_failed_sync, 1)"
+    _ = simulate(replay: faults, () => run_command("close 2027-01"))
+    expect run_command("close 2027-01").exit_code == 0
+    expect run_command("statement 2027-01").stdout == statement_of(january)
   })
 }
