@@ -1,0 +1,100 @@
+#!/usr/bin/env python3
+# Runs each command of the built program over real sockets, for a firm far larger than a real one:
+# a chain of 5,000 departments with an estimate at its head, fed by 20 systems.
+import http.server
+import json
+import os
+import subprocess
+import threading
+import time
+
+DEPARTMENTS, SYSTEMS, LINES = 5000, 20, 50
+figures = {f"s{n}": {} for n in range(SYSTEMS)} | {"utility": {}}
+
+# No system answers until all have been asked, so asking them in turn would never close the month.
+asked, all_asked = set(), threading.Event()
+
+
+class Systems(http.server.BaseHTTPRequestHandler):
+    def do_GET(self):
+        system = self.path.split("/")[1]
+        asked.add(system)
+        if len(asked) == len(figures):
+            all_asked.set()
+        all_asked.wait()
+        body = json.dumps({"month": "2027-01", "figures": figures[system]}).encode()
+        self.send_response(200)
+        self.send_header("Content-Length", str(len(body)))
+        self.end_headers()
+        self.wfile.write(body)
+
+    def log_message(self, *_):
+        pass
+
+
+class Server(http.server.ThreadingHTTPServer):
+    request_queue_size = 64
+
+
+def write_plan(url):
+    estimate = {"value": 900, "approved_by": "Ruth"}
+    plan = {
+        "systems": [
+            {"name": name, "url": f"{url}/{name}", "cutoff_seconds": 1 if name == "utility" else 120}
+            for name in figures
+        ],
+        "expenses": [{"name": "gas", "system": "utility", "to": "d0", "estimate": estimate}],
+        "usage": [],
+        "departments": [],
+        "product_lines": ["last"] + [f"line{n}" for n in range(LINES)],
+    }
+    for n in range(DEPARTMENTS):
+        system = f"s{n % SYSTEMS}"
+        figures[system] |= {f"cost{n}": 1000 + n, f"passed{n}": 7.5, f"used{n}": 1 + n % 3}
+        plan["expenses"].append({"name": f"cost{n}", "system": system, "to": f"d{n}"})
+        plan["usage"] += [{"name": f"{name}{n}", "system": system} for name in ["passed", "used"]]
+        spread = [
+            {"to": f"d{n + 1}" if n + 1 < DEPARTMENTS else "last", "by": f"passed{n}"},
+            {"to": f"line{n % LINES}", "by": f"used{n}"},
+        ]
+        plan["departments"].append({"name": f"d{n}", "spread": spread})
+    with open("plan.json", "w") as file:
+        json.dump(plan, file)
+
+
+def run(command, *arguments):
+    start = time.monotonic()
+    words = [os.environ["PROGRAM"], command, "2027-01", *arguments]
+    result = subprocess.run(words, capture_output=True, text=True, timeout=150)
+    assert result.returncode == 0, result.stderr[-2000:]
+    print(f"{command}: {time.monotonic() - start:.2f} s")
+    return result.stdout
+
+
+def row(statement, label):
+    return statement.split(f"\n  {label}  ")[1].split("\n")[0].split()
+
+
+server = Server(("127.0.0.1", int(os.environ["PORT"])), Systems)
+threading.Thread(target=server.serve_forever, daemon=True).start()
+write_plan(f"http://127.0.0.1:{server.server_port}")
+other_costs = sum(1000 + n for n in range(DEPARTMENTS))
+
+closed = run("close")
+assert row(closed, "all product lines") == [f"{other_costs + 900}.00", "*"]
+last, mark = row(closed, "last")[:2]
+assert mark == "*"
+run("approve", "d0=1900", f"last={last}", "--by", "Ruth")
+
+# The difference is used up within a few dozen steps, but the mark is cleared all the way down.
+figures["utility"]["gas"] = 930
+report = run("refresh")
+assert 0 < report.count("reverse") < 200
+assert report.count("withdraw") == 1 and "withdraw approval of d0 " in report
+
+run("correct", "cost1=1002", "--by", "Tom")
+restated = run("statement")
+assert "*" not in restated
+assert row(restated, "all product lines") == [f"{other_costs + 931}.00"]
+assert row(restated, "last") == [last, "approved", "by", "Ruth"]
+assert report in run("journal")
