@@ -113,6 +113,11 @@ pub fn refresh(shelf: Shelf, systems: [System]) -> Refreshed {
   layout = shelf.read().month.ledger.layout
   _turn = shelf.lock_for_gathering()
 
+  lost = unlisted_systems(layout, systems)
+  for system in lost {
+    tell(system, "it can't be asked, since the plan no longer lists it")
+  }
+
   answers = tasks.map(systems, system => system.ask(shelf.period, layout))
   for at, answer in answers {
     for problem in answer.problems { tell(systems[at].name, problem) }
@@ -121,7 +126,14 @@ pub fn refresh(shelf: Shelf, systems: [System]) -> Refreshed {
   offers = answers.flat_map(answer => answer.offers)
   saved = shelf.change((edit month) => month.record(offers))
   tell_overruled(offers, saved.month.ledger)
-  Refreshed { saved, had_problems: answers.any(answer => not answer.problems.is_empty()) }
+
+  had_problems = not lost.is_empty() or answers.any(answer => not answer.problems.is_empty())
+  Refreshed { saved, had_problems }
+}
+
+fn unlisted_systems(layout: Layout, systems: [System]) -> Set<Text> {
+  needed = Set.of(layout.figures.map(figure => Text(figure.system)))
+  needed.difference(Set.of(systems.map(system => Text(system.name))))
 }
 
 fn tell_overruled(offers: [Offer], ledger: Ledger) {

@@ -251,6 +251,18 @@ test "a refresh doesn't undo a person's correction" {
   })
 }
 
+test "a refresh says so if one of the month's systems has left the plan" {
+  at_the_firm(() => {
+    _ = run_command("close 2027-01")
+    write_file("plan.json", plan_text().replace(`"utility"`, `"gasworks"`))
+    expect run_command("refresh 2027-01") == CommandResult {
+      exit_code: 1,
+      stdout: "nothing changed\n",
+      stderr: "utility: it can't be asked, since the plan no longer lists it\n",
+    }
+  })
+}
+
 // ## Failures, and several people at once
 
 const reads: List<Text> = ["statement 2027-01"]

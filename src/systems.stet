@@ -15,7 +15,11 @@ pub data Answer { offers: List<Offer> = [], problems: List<Text> = [] }
 data Reply is Json { month: YearMonth, figures: Map<Text, json.RawJson> }
 
 pub fn System.ask(self, period: YearMonth, layout: Layout) -> Answer {
-  response = @api.get("/{period}.json") catch e { return failed(e.operator_message()) }
+  response = @api.get("/{period}.json") catch e {
+    if e.cause is :missing { return failed("it has no figures for {period} (404)") }
+    return failed(e.operator_message())
+  }
+
   read_reply(response.body, @name, period, layout)
 }
 

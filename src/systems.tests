@@ -39,3 +39,7 @@ test "nothing is taken from an error, a broken reply or one that names a figure 
 
   expect answer.offers.is_empty() and answer.problems.size == 1
 }
+
+test "a system that has nothing yet is described plainly" {
+  expect ask_works(404, "") == failed("it has no figures for 2027-01 (404)")
+}
