@@ -14,3 +14,17 @@
 5. A correction redoes only the postings that it affects, and leaves none out of date.
 6. An estimate is used only if it was approved and its figure missed the cutoff. It never replaces a real figure.
 7. A crash, or two people working at once, never loses a figure or an approval that was accepted.
+
+## Other rules
+- A month is closed when it has every declared figure, or its estimate, and every total. That doesn't need approvals, and a total can be approved while it's marked.
+- A figure that misses its cutoff and has no estimate keeps the month open. Nothing counts as zero for being missing.
+- Odd cents go to the shares with the largest remainders, and in a tie to the one declared first. An expense may be negative, and usage may not.
+- One estimated usage figure marks every share of its spread. A share of 0.00 passes a mark on like any other.
+- A figure that equals its estimate clears the mark and keeps the approval. A withdrawn approval doesn't return if the amount does.
+- A total has one approver, who is the latest. Names are taken on trust.
+- A figure entered by hand can only be replaced by hand. `refresh` says when a system disagrees with one.
+- A system can change a figure, but can't take one back by leaving it out.
+- During `close`, each system's answer is a correction of its own. A closed month isn't gathered again, except by `refresh`.
+- Only one `close` or `refresh` of a month runs at a time. The other commands can run beside it.
+- A month keeps the figures and spreads that the plan had when it began. Addresses, cutoffs and estimates come from the present plan. To begin a month afresh, move its folder out of books/.
+- Figures are refused if a month's expenses and credits together wouldn't fit in a signed 64-bit count of cents, and so is a reply of over 16 MB.
