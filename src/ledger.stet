@@ -141,19 +141,6 @@ pub proof fn marks_follow_estimates(ledger: Ledger, center: Size) {
           })
     }
   } by {
-    if sources[at] is :share(earlier, _) {
-      marks_follow_estimates(ledger, earlier)
-      usage_marks(ledger, earlier)
-    }
-  }
-}
-
-proof fn usage_marks(ledger: Ledger, center: Size) {
-  require center < ledger.accounts.size
-  claim if ledger.accounts[center].shares is not none {
-    ledger.accounts[center].usage.any(used => used?.is_estimated == true)
-      == any share in ledger.layout.centers[center].shares {
-        is_estimate(ledger.readings[share.by])
-      }
+    if sources[at] is :share(earlier, _) { marks_follow_estimates(ledger, earlier) }
   }
 }

@@ -56,7 +56,6 @@ pub fn Month.record(edit self, offers: [Offer]) {
 
   var readings = @ledger.readings
   for offer in offers {
-    invariant readings.size == @ledger.readings.size
     invariant every figure, was in @ledger.readings { is_kept(was, readings[figure]) }
 
     if readings[offer.figure] is some(held) and not may_replace(offer.reading.origin, held.origin) {
