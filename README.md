@@ -50,4 +50,4 @@ Proved:
 
 Checked at run time: that the product lines add up to the expenses, for every closed statement, and that a saved month's sums, marks and approvals agree, whenever it's read.
 
-Only tested: turning the plan into routes for costs, taking in the right figures, the size of each share, cutoffs, the journal, the printed statement, and surviving crashes and simultaneous commands. Totals, marks, approvals and the journal's postings are also compared with a slow model, on generated firms.
+Only tested: turning the plan into routes for costs, looking up each amount by its route, taking in the right figures, the size of each share, cutoffs, the journal, the printed statement, and surviving crashes and simultaneous commands. Totals, marks, approvals and the journal's postings are also compared with a slow model, on generated firms.
