@@ -13,7 +13,7 @@ Build it with `stet build`, which writes tmp/main. In the example, a file server
     ../tmp/main correct 2027-01 gas=930.00 --by Tom
     ../tmp/main statement 2027-01
 
-The real bill clears the marks. Pumps now cost 11955.33 and need approving again, while repairs stay approved.
+The real bill clears the marks. Pumps now cost 11954.00 and need approving again, while repairs stay approved.
 
 | Command | What it does |
 |-|-|
