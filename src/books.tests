@@ -1,5 +1,5 @@
 import system { FakeDisk }
-import ./samples { firm, january, offers }
+import ./samples { firm, january, month_with, offers }
 
 with Fs, Disk, FileInfo, FileControl = FakeDisk.new()
 
@@ -35,4 +35,16 @@ test "a book whose sums don't add up is refused" {
   _ = save_january()
   io.save(shelf().file(), io.read_text(shelf().file()).replace(each("7333.33", "11933.33"), "1.00"))
   expect shelf().read() fails error.Error { .. }
+}
+
+// The first version saved this one. It has an estimate, a figure entered by hand and an approval.
+const first_book: [u8] = embed "golden/book.json"
+
+test "a book that the first version saved can still be read and corrected" {
+  io.make_folders(shelf().folder())
+  io.save(shelf().file(), first_book)
+  expect shelf().read().month.approvals[4]?.amount == 11933.33
+
+  saved = shelf().change((edit month) => month.record(offers("gas=930")))
+  expect saved.month.ledger.accounts == month_with("{january} vans=600 gas=930").ledger.accounts
 }
