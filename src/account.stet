@@ -37,7 +37,34 @@ pub type Account {
     }
   }
 
+  // A department is spread as soon as it has its total and its usage, unless it has a cost and
+  // nobody used anything.
+  claim (@shares is not none)
+    == (@total is some(total)
+      and @usage.all(used => used is not none)
+      and @usage.any(used => units_used(used) > 0 or total.amount == 0))
+
+  // Nobody is charged as much as a cent more or less than their exact part.
+  claim if @shares is some(shares) and @total is some(total) {
+    is_in_proportion(shares, total, @usage)
+  }
+
 pub Account is Json
+
+spec fn units_used(used: Usage?) -> Int { used?.quantity.units else 0 }
+
+spec fn is_in_proportion(shares: [Cost], total: Cost, usage: [Usage?]) -> Bool {
+  all_used = usage.sum(used => units_used(used))
+  shares.size == usage.size and every at, share in shares {
+    if all_used == 0 {
+      share.amount == 0
+    } else {
+      -all_used
+        < share.amount.units * all_used - total.amount.units * units_used(usage[at])
+        < all_used
+    }
+  }
+}
 
 pub fn Account.new(take costs: List<Cost?>, take usage: List<Usage?>) -> Account {
   claim result.costs == old costs and result.usage == old usage
@@ -50,6 +77,12 @@ pub fn Account.new(take costs: List<Cost?>, take usage: List<Usage?>) -> Account
 
 // Whether a department has all that it was waiting for, and still can't be spread.
 pub fn Account.is_stranded(self) -> Bool {
+  claim result
+    == (@total is some(total)
+      and total.amount != 0
+      and not @usage.is_empty()
+      and @usage.all(used => used?.quantity == 0))
+
   @total is not none and @shares is none and not @usage.is_empty() and not @usage.has(none)
 }
 

@@ -37,3 +37,22 @@ test "estimated usage marks every share, but not the total" {
   expect account.total == Cost { amount: 2 }
   expect account.shares == List.filled(2, Cost { amount: 1, is_estimated: true })
 }
+
+test "a saved spread is refused if it's out of proportion, or was never made" {
+  usage: List<Usage?> = [Usage { quantity: 1 }, Usage { quantity: 2 }]
+  saved = json.encode(Account([Cost { amount: 900 }], usage))
+  expect json.decode<Account>(saved) succeeds
+
+  shifted = saved.replace("300.00", "300.01").replace("600.00", "599.99")
+  expect json.decode<Account>(shifted) fails json.Error { .. }
+
+  unspread = saved.cut_text(`"shares"`).0 + `"shares":null}`
+  expect json.decode<Account>(unspread) fails json.Error { .. }
+}
+
+test "the largest amounts and quantities can be read back" {
+  most = some(Usage { quantity: Quantity.units(Int.max_value()) })
+  amount = Money.units(each(Int.max_value(), -Int.max_value(), 1))
+  account = Account([Cost { amount }], List.filled(each(1, 2, 1000), most))
+  expect json.decode<Account>(json.encode(account)) == account
+}
