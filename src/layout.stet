@@ -1,6 +1,7 @@
 // How costs flow: which figures a month needs, and where each one goes. Figures and cost centers
 // refer to each other by position. The centers are in their declared order, and costs only move
 // forward through it, so there can't be a cycle.
+import json { Json }
 
 const name_characters = ascii_set_where(c => c is 'a'..='z' | '0'..='9' | '-' | '_' | '.')
 
@@ -25,7 +26,7 @@ pub data Center { name: Name, sources: List<Source> = [], shares: List<Share> = 
 
 pub fn Center.is_product_line(self) -> Bool { @shares.is_empty() }
 
-pub data Layout { figures: List<Figure>, centers: List<Center> }
+pub type Layout { pub readonly figures: List<Figure>, pub readonly centers: List<Center> }
   where every at, center in centers {
     center.shares.all(share => at < share.to < centers.size and share.by < figures.size)
       and every source in center.sources {
@@ -35,6 +36,123 @@ pub data Layout { figures: List<Figure>, centers: List<Center> }
         }
       }
   }
+  claim follows_routes(@figures, @centers)
+  claim has_each_cost_once(@figures, @centers)
+
+pub Layout is Json
+
+pub fn Layout.new(take figures: List<Figure>, take centers: List<Center>) -> Layout {
+  proved require follows_routes(figures, centers) and charges_each_cost_once(figures, centers)
+
+  Layout { figures, centers }
+}
+
+// Only expenses are charged, only usage decides a spread, and a share reaches only its `to`.
+pub spec fn follows_routes(figures: [Figure], centers: [Center]) -> Bool {
+  every at, center in centers {
+    every share in center.shares { figures.get(share.by)?.kind == :usage }
+      and every source in center.sources {
+        match source {
+          :expense(figure) => figures.get(figure)?.kind == :expense
+          :share(from, position) => from < centers.size
+            and position < centers[from].shares.size
+            and centers[from].shares[position].to == at
+        }
+      }
+  }
+}
+
+pub spec fn times_charged(centers: [Center], source: Source) -> Int {
+  centers.sum(center => center.sources.count_of(source))
+}
+
+// No expense or share is left out of every center, or counted twice.
+pub spec fn charges_each_cost_once(figures: [Figure], centers: [Center]) -> Bool {
+  every source: Source {
+    times_charged(centers, source) == if is_cost(figures, centers, source) { 1 } else { 0 }
+  }
+}
+
+pub spec fn is_cost(figures: [Figure], centers: [Center], source: Source) -> Bool {
+  match source {
+    :expense(figure) => figure < figures.size and figures[figure].kind is :expense
+    :share(center, position) => center < centers.size and position < centers[center].shares.size
+  }
+}
+
+// ## Checking a saved layout
+// Counting each cost's charges would take quadratic time, so a reader ticks them off in one pass.
+
+fn has_each_cost_once(figures: [Figure], centers: [Center]) -> Bool {
+  claim result == charges_each_cost_once(figures, centers)
+
+  var uncharged = Checklist {
+    expenses: figures.map(figure => figure.kind is :expense),
+    shares: centers.map(center => List.filled(center.shares.size, true)),
+  }
+
+  for at, center in centers {
+    invariant every cost: Source {
+      times_charged(centers[..at], cost) + one_if(uncharged.has(cost))
+        == one_if(is_cost(figures, centers, cost))
+    }
+
+    for position, source in center.sources {
+      invariant every cost: Source {
+        times_charged(centers[..at], cost)
+            + center.sources[..position].count_of(cost)
+            + one_if(uncharged.has(cost))
+          == one_if(is_cost(figures, centers, cost))
+      }
+
+      prove times_charged(centers, source)
+        > times_charged(centers[..at], source) + center.sources[..position].count_of(source)
+      if not uncharged.tick(source) { return false }
+    }
+  }
+
+  uncharged.is_done()
+}
+
+spec fn one_if(condition: Bool) -> Int {
+  if condition { 1 } else { 0 }
+}
+
+data Checklist { expenses: List<Bool>, shares: List<List<Bool>> }
+
+spec fn Checklist.has(self, source: Source) -> Bool {
+  match source {
+    :expense(figure) => figure < @expenses.size and @expenses[figure]
+    :share(center, position) =>
+      center < @shares.size and position < @shares[center].size and @shares[center][position]
+  }
+}
+
+// Takes a cost off the list. Returns false if it wasn't there.
+fn Checklist.tick(edit self, source: Source) -> Bool {
+  claim result == (old self).has(source)
+  claim every cost: Source { @has(cost) == ((old self).has(cost) and cost != source) }
+
+  match source {
+    :expense(figure) => figure < @expenses.size and replace(edit @expenses[figure], false)
+    :share(center, position) => center < @shares.size
+      and position < @shares[center].size
+      and replace(edit @shares[center][position], false)
+  }
+}
+
+fn Checklist.is_done(self) -> Bool {
+  claim result == every cost: Source { not @has(cost) }
+
+  proof if @expenses.find(true) is some(figure) { prove @has(:expense(figure)) }
+  proof if @shares.find_where(row => row.has(true)) is some(center) {
+    prove @shares[center].find(true) is some(position) and @has(:share(center, position))
+  }
+
+  not @expenses.has(true) and @shares.all(row => not row.has(true))
+}
+
+// ## Names
 
 pub fn Layout.source_name(self, source: Source) -> Name {
   match source {

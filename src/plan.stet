@@ -3,7 +3,10 @@
 import json { Json }
 import system { unquoted_line }
 import ./account { Money }
-import ./layout { Center, Figure, Kind, Layout, Name, Share, positions }
+import ./layout {
+  Center, Figure, Kind, Layout, Name, Share, Source, follows_routes, charges_each_cost_once,
+  positions, times_charged,
+}
 import ./month { Offer }
 import ./readings { Person, Reading, Used }
 
@@ -43,16 +46,30 @@ pub fn Plan.layout(self) -> Layout {
   var centers = center_names.map(name => Center { name })
 
   for figure, expense in @expenses {
+    invariant follows_routes(figures, centers)
+    invariant every center in centers { center.shares.is_empty() }
+    invariant every source: Source {
+      times_charged(centers, source)
+        == if source is :expense(done) and done < figure { 1 } else { 0 }
+    }
+
     to = find_receiver(center_at, expense.name, expense.to)
     centers[to].sources.push(:expense(figure))
   }
 
   for at, department in @departments {
+    invariant follows_routes(figures, centers) and charges_each_cost_once(figures, centers)
+    invariant every later in at..centers.size { centers[later].shares.is_empty() }
+
     name = department.name
     if department.spread.is_empty() { fail bad("{name} isn't spread to anything") }
 
     var receivers = Set<Size>()
     for position, receiver in department.spread {
+      invariant follows_routes(figures, centers) and charges_each_cost_once(figures, centers)
+      invariant every later in at + 1..centers.size { centers[later].shares.is_empty() }
+      invariant centers[at].shares.size == position
+
       to = find_receiver(center_at, name, receiver.to)
       if to <= at {
         fail bad("{name} goes to {receiver.to}, which has to be declared after it")
@@ -71,7 +88,7 @@ pub fn Plan.layout(self) -> Layout {
     }
   }
 
-  Layout { figures, centers }
+  Layout(figures, centers)
 }
 
 fn find_receiver(center_at: Map<Text, Size>, sender: Str, receiver: Str) -> Size {
