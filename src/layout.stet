@@ -170,6 +170,9 @@ pub fn Layout.centers_by_name(self) -> Map<Text, Size> {
 }
 
 pub fn positions(names: [Name]) -> Map<Text, Size> {
+  claim every name, at in result { at < names.size and names[at] == name }
+  claim every name in names { result.has(name) }
+
   var by_name = Map<Text, Size>()
   for at, name in names { by_name[name] = at }
   by_name

@@ -35,6 +35,15 @@ pub fn bad(take message: Text) -> BadPlan { BadPlan { message } }
 
 // Resolves the plan's names. Fails unless every cost has a way to reach the product lines.
 pub fn Plan.layout(self) -> Layout {
+  claim if succeeds {
+    has_figures(self, result.figures)
+      and has_centers(self, result.centers)
+      and every figure, expense in @expenses { is_charged_to(result.centers, figure, expense.to) }
+      and every at, department in @departments {
+        is_spread_to(result.figures, result.centers, at, department.spread)
+      }
+  }
+
   if @product_lines.is_empty() { fail bad("there are no product lines") }
 
   figures = @expenses.map(each => Figure { name: each.name, kind: :expense, system: each.system })
@@ -47,7 +56,11 @@ pub fn Plan.layout(self) -> Layout {
 
   for figure, expense in @expenses {
     invariant follows_routes(figures, centers)
-    invariant every center in centers { center.shares.is_empty() }
+    invariant every at, center in centers {
+      center.name == center_names[at] and center.shares.is_empty()
+    }
+
+    invariant every done in 0..@expenses.size { is_charged_to(centers, done, @expenses[done].to) }
     invariant every source: Source {
       times_charged(centers, source)
         == if source is :expense(done) and done < figure { 1 } else { 0 }
@@ -60,6 +73,12 @@ pub fn Plan.layout(self) -> Layout {
   for at, department in @departments {
     invariant follows_routes(figures, centers) and charges_each_cost_once(figures, centers)
     invariant every later in at..centers.size { centers[later].shares.is_empty() }
+    invariant every each, center in centers { center.name == center_names[each] }
+    invariant every figure, expense in @expenses { is_charged_to(centers, figure, expense.to) }
+    invariant every done in 0..at {
+      not centers[done].shares.is_empty()
+        and is_spread_to(figures, centers, done, @departments[done].spread)
+    }
 
     name = department.name
     if department.spread.is_empty() { fail bad("{name} isn't spread to anything") }
@@ -68,7 +87,14 @@ pub fn Plan.layout(self) -> Layout {
     for position, receiver in department.spread {
       invariant follows_routes(figures, centers) and charges_each_cost_once(figures, centers)
       invariant every later in at + 1..centers.size { centers[later].shares.is_empty() }
-      invariant centers[at].shares.size == position
+      invariant every each, center in centers { center.name == center_names[each] }
+      invariant every figure, expense in @expenses { is_charged_to(centers, figure, expense.to) }
+      invariant every done in 0..at {
+        not centers[done].shares.is_empty()
+          and is_spread_to(figures, centers, done, @departments[done].spread)
+      }
+
+      invariant is_spread_to(figures, centers, at, department.spread[..position])
 
       to = find_receiver(center_at, name, receiver.to)
       if to <= at {
@@ -89,6 +115,50 @@ pub fn Plan.layout(self) -> Layout {
   }
 
   Layout(figures, centers)
+}
+
+// The figures are the plan's expenses, and then its usage.
+spec fn has_figures(plan: Plan, figures: [Figure]) -> Bool {
+  figures.size == plan.expenses.size + plan.usage.size
+    and every at, expense in plan.expenses {
+      figures[at] == Figure { name: expense.name, kind: :expense, system: expense.system }
+    }
+    and every at, measure in plan.usage {
+      figures[plan.expenses.size + at]
+        == Figure { name: measure.name, kind: :usage, system: measure.system }
+    }
+}
+
+// The centers are the plan's departments in their declared order, and then its product lines.
+spec fn has_centers(plan: Plan, centers: [Center]) -> Bool {
+  centers.size == plan.departments.size + plan.product_lines.size and every at, center in centers {
+    if at < plan.departments.size {
+      center.name == plan.departments[at].name and not center.shares.is_empty()
+    } else {
+      center.name == plan.product_lines[at - plan.departments.size] and center.shares.is_empty()
+    }
+  }
+}
+
+// A layout has each expense in just one center, and this says which.
+spec fn is_charged_to(centers: [Center], figure: Size, name: Name) -> Bool {
+  every center in centers {
+    if center.sources.has(:expense(figure)) { center.name == name }
+  }
+}
+
+spec fn is_spread_to(
+  figures: [Figure],
+  centers: [Center],
+  at: Size,
+  receivers: [Receiver],
+) -> Bool {
+  at < centers.size
+    and centers[at].shares.size == receivers.size
+    and every position, share in centers[at].shares {
+      centers.get(share.to)?.name == receivers[position].to
+        and figures.get(share.by)?.name == receivers[position].by
+    }
 }
 
 fn find_receiver(center_at: Map<Text, Size>, sender: Str, receiver: Str) -> Size {
