@@ -11,13 +11,22 @@ pub type Ledger {
   pub readonly accounts: List<Account>,
 }
   claim @readings.size == @layout.figures.size and @accounts.size == @layout.centers.size
+  claim suit_their_figures(@readings, @layout)
 
-  // No account is ever out of date.
+  // No account is ever out of date. `totals_follow_figures` and `spreads_follow_usage` say what
+  // that means without the code's helpers.
   claim every at in 0..@accounts.size {
     is_current(@accounts[at], @layout.centers[at], @readings, @accounts)
   }
 
 pub Ledger is Json
+
+// An expense has an amount of money, and a usage figure has a quantity.
+pub spec fn suit_their_figures(readings: [Reading?], layout: Layout) -> Bool {
+  every at, reading in readings {
+    if reading is some(known) { layout.figures.get(at)?.kind == known.value.kind() }
+  }
+}
 
 fn is_current(account: Account, center: Center, readings: [Reading?], accounts: [Account]) -> Bool {
   account.costs.size == center.sources.size
@@ -45,6 +54,8 @@ fn work_out(center: Center, readings: [Reading?], accounts: [Account]) -> Accoun
 }
 
 pub fn Ledger.new(take layout: Layout) -> Ledger {
+  claim result.layout == old layout and result.readings.all(reading => reading is none)
+
   readings: List<Reading?> = List.filled(layout.figures.size, none)
   var accounts = List<Account>()
   for at, center in layout.centers {
@@ -63,6 +74,7 @@ pub fn Ledger.new(take layout: Layout) -> Ledger {
 // the shares that it moves, and a center that waits for a figure holds up only those that it feeds.
 pub fn Ledger.rework(edit self, take readings: List<Reading?>) {
   require readings.size == @readings.size
+  proved require suit_their_figures(readings, @layout)
   claim @readings == old readings and @layout == old @layout
 
   // An account is left as it was unless one of its own costs or usage figures has changed.
@@ -98,6 +110,88 @@ pub fn Ledger.missing_figures(self) -> List<Size> {
   }
 
   missing
+}
+
+// ## Amounts
+// These read the figures for themselves, so that a slip in `cost_from`, `as_cost` or `as_usage`
+// can't change them too.
+
+// A figure in cents, or in millionths if it's usage. It's 0 until it's known.
+spec fn units(readings: [Reading?], figure: Int) -> Int {
+  if not 0 <= figure < readings.size { return 0 }
+
+  reading = readings[figure] else return 0
+  match reading.value {
+    :money(amount) => amount.units
+    :quantity(quantity) => quantity.units
+  }
+}
+
+spec fn Ledger.has_arrived(self, source: Source) -> Bool {
+  match source {
+    :expense(figure) => figure < @readings.size and @readings[figure] is not none
+    :share(center, _) => center < @accounts.size and @accounts[center].shares is not none
+  }
+}
+
+spec fn Ledger.share_cents(self, center: Int, position: Int) -> Int {
+  if 0 <= center < @accounts.size
+      and @accounts[center].shares is some(shares)
+      and 0 <= position < shares.size {
+    shares[position].amount.units
+  } else {
+    0
+  }
+}
+
+spec fn Ledger.cents_from(self, source: Source) -> Int {
+  match source {
+    :expense(figure) => units(@readings, figure)
+    :share(center, position) => @share_cents(center, position)
+  }
+}
+
+pub proof fn totals_follow_figures(ledger: Ledger, center: Size) {
+  require center < ledger.accounts.size
+
+  spec sources = ledger.layout.centers[center].sources
+  spec account = ledger.accounts[center]
+
+  // Each posting is there as soon as its expense or its share is, and has that amount.
+  claim account.costs.size == sources.size and every at, source in sources {
+    (account.costs[at] is not none) == ledger.has_arrived(source)
+      and (account.costs[at]?.amount.units else 0) == ledger.cents_from(source)
+  }
+
+  // There's a total as soon as they have all arrived, and it's their sum.
+  claim (account.total is not none) == every source in sources { ledger.has_arrived(source) }
+  claim if account.total is some(total) {
+    total.amount.units == sources.sum(source => ledger.cents_from(source))
+  }
+}
+
+pub proof fn spreads_follow_usage(ledger: Ledger, center: Size) {
+  require center < ledger.accounts.size
+
+  spec routes = ledger.layout.centers[center].shares
+  spec account = ledger.accounts[center]
+  spec all_used = routes.sum(route => units(ledger.readings, route.by))
+
+  // A department is spread as soon as it has its total and its own usage figures, whatever else is
+  // missing, unless it has a cost and nobody used anything.
+  claim (account.shares is not none)
+    == (account.total is some(total)
+      and every route in routes { ledger.readings[route.by] is not none }
+      and any route in routes { units(ledger.readings, route.by) > 0 or total.amount == 0 })
+
+  // Each share is less than a cent from its exact part, by the usage figures as they are now.
+  claim if account.shares is some(shares) and account.total is some(total) and all_used > 0 {
+    every at, route in routes {
+      -all_used
+        < shares[at].amount.units * all_used - total.amount.units * units(ledger.readings, route.by)
+        < all_used
+    }
+  }
 }
 
 // ## Marks

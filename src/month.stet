@@ -13,13 +13,18 @@ pub type Month { pub readonly ledger: Ledger, pub readonly approvals: List<Appro
 
   // Nobody's name stands beside an amount that they didn't approve.
   claim every center, approval in @approvals {
-    if approval is some(given) { @ledger.amount(center) == given.amount }
+    if approval is some(given) { @ledger.accounts[center].total?.amount == given.amount }
   }
 
 pub Month is Json
 
 // A reading that's put forward for a figure.
 pub data Offer { figure: Size, reading: Reading }
+
+// Whether the layout has this figure, and the reading is of its kind.
+pub fn Offer.suits(self, layout: Layout) -> Bool {
+  @figure < layout.figures.size and layout.figures[@figure].kind == @reading.value.kind()
+}
 
 pub data TooLarge {}
 pub type Unapprovable = not_known | differs(total: Money)
@@ -42,13 +47,13 @@ table may_replace(offered: Origin, held: Origin) -> Bool {
 
 // Takes the offers as one correction, so a total in which they cancel out keeps its approval.
 pub fn Month.record(edit self, offers: [Offer]) {
-  require offers.all(offer => offer.figure < @ledger.readings.size)
+  require offers.all(offer => offer.suits(@ledger.layout))
   claim if fails { self == old self }
 
   // Approval is withdrawn from exactly those totals that change.
   claim every center, approval in old @approvals {
-    @approvals[center]
-      == if @ledger.amount(center) == (old @ledger).amount(center) { approval } else { none }
+    (was, now) = ((old @ledger).accounts[center].total, @ledger.accounts[center].total)
+    @approvals[center] == if now?.amount == was?.amount { approval } else { none }
   }
 
   // No figure is forgotten, and none is replaced by an estimate.
@@ -91,7 +96,7 @@ fn can_be_added_up(readings: [Reading?]) -> Bool {
 // `seen` is the amount that the approver looked at, which a correction may have changed since.
 pub fn Month.approve(edit self, center: Size, take by: Person, seen: Money) {
   require center < @approvals.size
-  claim succeeds == ((old @ledger).amount(center) == seen)
+  claim succeeds == ((old @ledger).accounts[center].total?.amount == seen)
   claim @ledger == old @ledger
   claim every other, approval in old @approvals {
     @approvals[other]

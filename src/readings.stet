@@ -15,6 +15,13 @@ pub type Used = Quantity where it >= 0, "can't be negative"
 pub type Origin = estimate(approved_by: Person) | system | hand(entered_by: Person)
 pub data Reading { value: Value, origin: Origin }
 
+pub fn Value.kind(self) -> Kind {
+  match self {
+    :money(_) => :expense
+    :quantity(_) => :usage
+  }
+}
+
 pub fn Value.number(self) -> Text {
   match self {
     :money(amount) => amount.text()
@@ -32,6 +39,8 @@ pub fn Origin.describe(self) -> Text {
 
 // Nothing is rounded, so this is none for a number with too many decimal places.
 pub fn parse_value(kind: Kind, text: Str) -> Value? {
+  claim if result is some(value) { value.kind() == kind }
+
   match kind {
     :expense => :money(try Money.read(text))
     :usage => {
