@@ -1,7 +1,9 @@
 // Keeps every center's account in step with the figures that are known so far.
+part proofs/ledger
+
 import json { Json }
 import ./account { Account, Cost, Money }
-import ./layout { Center, Layout, Source }
+import ./layout { Center, Layout, Source, is_cost, times_charged }
 import ./readings { Reading, as_cost, as_usage }
 
 // There's a reading for each of the layout's figures, and an account for each of its centers.
@@ -191,6 +193,47 @@ pub proof fn spreads_follow_usage(ledger: Ledger, center: Size) {
         < shares[at].amount.units * all_used - total.amount.units * units(ledger.readings, route.by)
         < all_used
     }
+  }
+}
+
+spec fn Ledger.total_cents(self, center: Int) -> Int {
+  @accounts.get(center)?.total?.amount.units else 0
+}
+
+// What the firm spent, from its expense figures alone.
+spec fn Ledger.cents_spent(self) -> Int {
+  range_list(0, @readings.size).sum(figure => @expense_cents(figure))
+}
+
+spec fn Ledger.expense_cents(self, figure: Int) -> Int {
+  if @layout.figures.get(figure)?.kind == :expense { units(@readings, figure) } else { 0 }
+}
+
+// What the product lines cost. They're the centers that have no shares to pass on.
+spec fn Ledger.cents_charged(self) -> Int {
+  range_list(0, @accounts.size)
+    .sum(center => if @share_count(center) == 0 { @total_cents(center) } else { 0 })
+}
+
+spec fn Ledger.share_count(self, center: Int) -> Int {
+  @layout.centers.get(center)?.shares.size else 0
+}
+
+pub proof fn product_lines_cost_what_was_spent(ledger: Ledger) {
+  require every account in ledger.accounts { account.total is not none }
+
+  // Not a cent is lost or made up on the way through the departments.
+  claim ledger.cents_charged() == ledger.cents_spent()
+
+  totals_are_all_postings(ledger)
+  postings_are_expenses_and_shares(ledger)
+  spec centers = range_list(0, ledger.accounts.size)
+  prove every center in centers {
+    ledger.total_cents(center)
+      == ledger.cents_passed_on(center)
+        + if ledger.share_count(center) == 0 { ledger.total_cents(center) } else { 0 }
+  } by {
+    passes_on_its_total(ledger, center)
   }
 }
 
