@@ -102,16 +102,48 @@ pub fn Ledger.rework(edit self, take readings: List<Reading?>) {
 pub fn Ledger.amount(self, center: Size) -> Money? { @accounts[center].total?.amount }
 
 pub fn Ledger.is_closed(self) -> Bool {
+  // Only a missing figure, or a cost that nobody used, keeps a month open. Either always does.
+  claim result
+    == (every reading in @readings { reading is not none }
+      and every center in 0..@accounts.size { not @has_unused_cost(center) })
+
+  // A closed month has every total, and its product lines cost what the firm spent.
+  claim if result { @has_every_total() and @cents_charged() == @cents_spent() }
+
+  proof closes_unless_a_cost_is_unused(self)
+  proof if @has_every_total() { product_lines_cost_what_was_spent(self) }
   not @readings.has(none) and @accounts.all(account => account.total is not none)
 }
 
+spec fn Ledger.has_every_total(self) -> Bool {
+  every account in @accounts { account.total is not none }
+}
+
+// Whether a department has a cost to spread, and all of its usage figures are zero.
+spec fn Ledger.has_unused_cost(self, center: Int) -> Bool {
+  @share_count(center) > 0
+    and @total_cents(center) != 0
+    and every share in @layout.centers[center].shares {
+      @readings[share.by] is not none and units(@readings, share.by) == 0
+    }
+}
+
 pub fn Ledger.missing_figures(self) -> List<Size> {
+  claim every figure in result { figure < @readings.size }
+  claim every figure, reading in @readings { result.has(figure) == (reading is none) }
+
   var missing = List<Size>()
   for figure, reading in @readings {
     if reading is none { missing.push(figure) }
   }
 
   missing
+}
+
+pub fn Ledger.is_stranded(self, center: Size) -> Bool {
+  claim result == @has_unused_cost(center)
+
+  @accounts[center].is_stranded()
 }
 
 // ## Amounts
@@ -220,7 +252,7 @@ spec fn Ledger.share_count(self, center: Int) -> Int {
 }
 
 pub proof fn product_lines_cost_what_was_spent(ledger: Ledger) {
-  require every account in ledger.accounts { account.total is not none }
+  require ledger.has_every_total()
 
   // Not a cent is lost or made up on the way through the departments.
   claim ledger.cents_charged() == ledger.cents_spent()

@@ -101,13 +101,19 @@ fn estimate_rows(ledger: Ledger) -> List<Row> {
 
 // Lists what someone has to put right, and not the totals that are only waiting for that.
 pub fn holdups(ledger: Ledger) -> List<Text> {
+  // An open month always has a reason, and a closed one has none.
+  claim result.is_empty() == ledger.is_closed()
+
   var reasons = ledger.missing_figures().map(at => {
     figure = ledger.layout.figures[at]
     "{figure.name} hasn't come from {figure.system}"
   })
 
   for at, center in ledger.layout.centers {
-    if ledger.accounts[at].is_stranded() {
+    invariant reasons.is_empty()
+      == (not ledger.readings.has(none) and every done in 0..at { not ledger.is_stranded(done) })
+
+    if ledger.is_stranded(at) {
       reasons.push("{center.name} can't be spread, since its usage figures are all zero")
     }
   }

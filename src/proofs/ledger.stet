@@ -1,24 +1,48 @@
-// Why the product lines cost what the firm spent. Add up every posting in two ways. By where it
-// goes, that's all of the totals. By where it comes from, it's the expenses and the departments'
-// shares, and those shares are the departments' totals. What's left on each side is the claim.
+// The lemmas behind the ledger's claims.
 part of ledger
 
-spec fn Ledger.postings(self) -> [Source] { @layout.centers.flat_map(center => center.sources) }
+// ## When a month closes
 
-spec fn Ledger.cents_passed_on(self, center: Int) -> Int {
-  range_list(0, @share_count(center)).sum(position => @share_cents(center, position))
+proof fn closes_unless_a_cost_is_unused(ledger: Ledger) {
+  claim if every reading in ledger.readings { reading is not none } {
+    ledger.has_every_total()
+      == every center in 0..ledger.accounts.size { not ledger.has_unused_cost(center) }
+  }
+
+  if ledger.has_every_total() {
+    prove every center in 0..ledger.accounts.size { not ledger.has_unused_cost(center) } by {
+      is_spread(ledger, center)
+      spreads_follow_usage(ledger, center)
+    }
+  } else if every reading in ledger.readings { reading is not none } {
+    waits_for_an_unused_cost(ledger)
+  }
 }
 
-proof fn passes_on_its_total(ledger: Ledger, center: Int) {
-  require 0 <= center < ledger.accounts.size
-  require every account in ledger.accounts { account.total is not none }
-  claim ledger.cents_passed_on(center)
-    == if ledger.share_count(center) == 0 { 0 } else { ledger.total_cents(center) }
+// The first center with no total waits for a department that has its total and all of its usage.
+proof fn waits_for_an_unused_cost(ledger: Ledger) {
+  require every reading in ledger.readings { reading is not none }, not ledger.has_every_total()
+  claim any center in 0..ledger.accounts.size { ledger.has_unused_cost(center) }
+
+  if ledger.accounts.find_where(account => account.total is none) is some(first) {
+    totals_follow_figures(ledger, first)
+    spec awaited =
+      ledger.layout.centers[first].sources.first_where(source => not ledger.has_arrived(source))
+    if awaited is some(:share(department, _)) {
+      spreads_follow_usage(ledger, department)
+      prove ledger.has_unused_cost(department)
+    }
+  }
+}
+
+// If a department weren't spread, the center that gets its first share would have no total.
+proof fn is_spread(ledger: Ledger, center: Size) {
+  require center < ledger.accounts.size, ledger.has_every_total()
+  claim if ledger.share_count(center) > 0 { ledger.accounts[center].shares is not none }
 
   if ledger.share_count(center) > 0 {
     reaches_its_receiver(ledger, center)
     totals_follow_figures(ledger, ledger.layout.centers[center].shares[0].to)
-    prove ledger.accounts[center].shares is not none
   }
 }
 
@@ -34,10 +58,30 @@ proof fn reaches_its_receiver(ledger: Ledger, center: Size) {
   prove any receiver in centers { receiver.sources.count_of(:share(center, 0)) > 0 }
 }
 
+// ## Why the product lines cost what the firm spent
+// Add up every posting in two ways. By where it goes, that's all of the totals. By where it comes
+// from, it's the expenses and the departments' shares, and those shares are the departments'
+// totals. What's left on each side is the claim.
+
+spec fn Ledger.postings(self) -> [Source] { @layout.centers.flat_map(center => center.sources) }
+
+spec fn Ledger.cents_passed_on(self, center: Int) -> Int {
+  range_list(0, @share_count(center)).sum(position => @share_cents(center, position))
+}
+
+proof fn passes_on_its_total(ledger: Ledger, center: Int) {
+  require 0 <= center < ledger.accounts.size
+  require ledger.has_every_total()
+  claim ledger.cents_passed_on(center)
+    == if ledger.share_count(center) == 0 { 0 } else { ledger.total_cents(center) }
+
+  is_spread(ledger, center)
+}
+
 // ## By where each posting goes
 
 proof fn totals_are_all_postings(ledger: Ledger) {
-  require every account in ledger.accounts { account.total is not none }
+  require ledger.has_every_total()
   claim range_list(0, ledger.accounts.size).sum(center => ledger.total_cents(center))
     == ledger.postings().sum(source => ledger.cents_from(source))
 
