@@ -13,7 +13,8 @@ import ./samples
 type Place = Int where 0 <= it < 8
 data Route { skip: Place, by: Place }
 data Firm { expenses_to: [Place; 4], routes: [[Route; 3]; 5] }
-data Arrival { figure: Place, number: i16, is_estimate: Bool }
+type Sender = estimate | system | hand
+data Arrival { figure: Place, number: i16, sender: Sender }
 
 fn Firm.plan(self) -> Plan {
   var plan = Plan { expenses: [], product_lines: ["c5", "c6", "c7"] }
@@ -49,13 +50,30 @@ fn Arrival.offer(self) -> Offer {
     :quantity(Quantity.units(@units()))
   }
 
-  origin: Origin = if @is_estimate { :estimate("Ruth") } else { :system }
+  origin: Origin = match @sender {
+    :estimate => :estimate("Ruth")
+    :system => :system
+    :hand => :hand("Tom")
+  }
+
   Offer { figure: @figure, reading: Reading { value, origin } }
 }
 
 // ## The model
 
-data Known { units: Int = 0, is_marked: Bool = false }
+data Known { units: Int = 0, is_marked: Bool = false, is_by_hand: Bool = false }
+
+fn take_in(edit figures: Map<Text, Known>, arrival: Arrival) {
+  name = "f{arrival.figure}"
+  if arrival.sender is :estimate and figures.has(name) { return }
+  if arrival.sender is :system and figures.get(name)?.is_by_hand == true { return }
+
+  figures[name] = Known {
+    units: arrival.units(),
+    is_marked: arrival.sender is :estimate,
+    is_by_hand: arrival.sender is :hand,
+  }
+}
 
 fn model_totals(plan: Plan, figures: Map<Text, Known>) -> Map<Text, Known> {
   var totals = Map<Text, Known>()
@@ -134,12 +152,7 @@ fn compare(firm: Firm, corrections: [List<Arrival>]) {
   var standing = List<journal.Posting>()
   for arrivals in corrections {
     before = model_totals(plan, figures)
-    for arrival in arrivals {
-      name = "f{arrival.figure}"
-      if not (arrival.is_estimate and figures.has(name)) {
-        figures[name] = Known { units: arrival.units(), is_marked: arrival.is_estimate }
-      }
-    }
+    for arrival in arrivals { take_in(edit figures, arrival) }
 
     after = model_totals(plan, figures)
     samples.approve_all(edit month)
@@ -158,6 +171,7 @@ fn compare(firm: Firm, corrections: [List<Arrival>]) {
       }
     }
 
+    expect month.ledger.is_closed() == (figures.size == 8 and after.size == 8)
     if after.size == 8 {
       spent = plan.expenses.sum(expense => figures.get(expense.name)?.units else 0)
       expect month.ledger.accounts[5..].sum(line => line.total?.amount.units else 0) == spent

@@ -34,6 +34,10 @@ pub TooLarge is Shown {
 }
 
 pub fn Month.new(take layout: Layout) -> Month {
+  claim result.ledger.layout == old layout
+  claim result.ledger.readings.all(reading => reading is none)
+  claim result.approvals.all(approval => approval is none)
+
   Month { approvals: List.filled(layout.centers.size, none), ledger: Ledger(layout) }
 }
 
@@ -49,6 +53,13 @@ table may_replace(offered: Origin, held: Origin) -> Bool {
 pub fn Month.record(edit self, offers: [Offer]) {
   require offers.all(offer => offer.suits(@ledger.layout))
   claim if fails { self == old self }
+  claim @ledger.layout == old @ledger.layout
+
+  // Each figure becomes the reading that ranks highest, of the one it had and those offered for it.
+  claim if succeeds { @ledger.readings == corrected(old @ledger.readings, offers) }
+
+  // A correction is refused only if its expenses and credits together wouldn't fit in 64 bits.
+  claim fails == is_too_large(corrected(old @ledger.readings, offers))
 
   // Approval is withdrawn from exactly those totals that change.
   claim every center, approval in old @approvals {
@@ -59,8 +70,21 @@ pub fn Month.record(edit self, offers: [Offer]) {
   // No figure is forgotten, and none is replaced by an estimate.
   claim every figure, was in old @ledger.readings { is_kept(was, @ledger.readings[figure]) }
 
+  // A figure only changes to what was offered for it, and only a person overrules a person.
+  claim every figure, was in old @ledger.readings {
+    @ledger.readings[figure] == was or any offer in offers {
+      offer.figure == figure
+        and @ledger.readings[figure] == offer.reading
+        and (is_by_hand(offer.reading) or not is_by_hand(was))
+    }
+  }
+
   var readings = @ledger.readings
-  for offer in offers {
+  for at, offer in offers {
+    invariant every figure, was in @ledger.readings {
+      readings[figure] == prevailing(was, offers[..at], figure)
+    }
+
     invariant every figure, was in @ledger.readings { is_kept(was, readings[figure]) }
 
     if readings[offer.figure] is some(held) and not may_replace(offer.reading.origin, held.origin) {
@@ -70,6 +94,7 @@ pub fn Month.record(edit self, offers: [Offer]) {
     readings[offer.figure] = offer.reading
   }
 
+  prove readings == corrected(@ledger.readings, offers)
   if not can_be_added_up(readings) { fail TooLarge {} }
 
   @ledger.rework(readings)
@@ -78,12 +103,42 @@ pub fn Month.record(edit self, offers: [Offer]) {
   }
 }
 
+spec fn corrected(readings: [Reading?], offers: [Offer]) -> [Reading?] {
+  range_list(0, readings.size).map(figure => prevailing(readings[figure], offers, figure))
+}
+
+// A person outranks a system, and among equals the latest wins. An estimate is the last resort.
+spec fn prevailing(held: Reading?, offers: [Offer], figure: Int) -> Reading? {
+  by_hand = offers.last_where(offer => offer.figure == figure and offer.reading.origin is :hand(_))
+  sent = offers.last_where(offer => offer.figure == figure and offer.reading.origin is :system)
+  estimate =
+    offers.first_where(offer => offer.figure == figure and offer.reading.origin is :estimate(_))
+
+  if by_hand is some(offer) { return offer.reading }
+  if is_by_hand(held) { return held }
+  sent?.reading else held else estimate?.reading
+}
+
+spec fn is_by_hand(reading: Reading?) -> Bool {
+  reading is some(known) and known.origin is :hand(_)
+}
+
+spec fn is_too_large(readings: [Reading?]) -> Bool {
+  readings.sum(reading => magnitude(reading)) >= 1 << 63
+}
+
+spec fn magnitude(reading: Reading?) -> Int {
+  if reading?.value is some(:money(amount)) { max(amount.units, -amount.units) } else { 0 }
+}
+
 spec fn is_kept(was: Reading?, now: Reading?) -> Bool {
   was is none or now == was or (now is some(reading) and reading.origin is not :estimate(_))
 }
 
 // No total can be larger than all the expenses and credits together, so if those fit, it does.
 fn can_be_added_up(readings: [Reading?]) -> Bool {
+  claim result == not is_too_large(readings)
+
   var cents: i128 = 0
   for reading in readings {
     cost = as_cost(reading) else continue
