@@ -8,6 +8,7 @@ import ./config { Config }
 import ./layout { Layout }
 import ./ledger { Ledger }
 import ./month { Month, Offer, TooLarge }
+import ./plan { Plan }
 import ./systems { Answer, System }
 
 // ## Closing
@@ -64,10 +65,15 @@ fn watch_cutoff(system: System) {
 }
 
 fn post_arrivals(shelf: Shelf, config: Config, take month: Month) -> Month {
+  // A system's estimates are only drawn on when its own cutoff has been announced.
+  claim before Plan.estimates(_, late, _) {
+    last next_event returned :ok(:cutoff(announced)) and announced == late
+  }
+
   var before_cutoff = Set.of(config.systems.map(system => Text(system.name)))
   var unheard = copy before_cutoff
   while is_worth_waiting(month.ledger, before_cutoff, unheard) {
-    month = match tasks.limit_waits(config.poll, () => queue.pop(events)) {
+    month = match next_event(config.poll) {
       :ok(:answered(system, answer)) => {
         unheard.swap_remove(system)
         post(shelf, system, answer)
@@ -83,6 +89,10 @@ fn post_arrivals(shelf: Shelf, config: Config, take month: Month) -> Month {
   }
 
   month
+}
+
+fn next_event(patience: Duration) -> tasks.Next<Event> {
+  tasks.limit_waits(patience, () => queue.pop(events))
 }
 
 // A system is waited for until its cutoff, if it owes a figure or hasn't been heard in this run.

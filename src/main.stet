@@ -13,8 +13,13 @@ import ./config { Config, PlanFile }
 import ./gather
 import ./journal
 import ./month { Month }
+import ./plan
 import ./readings { Person }
 import ./statement
+
+// Nothing writes to the books without taking its turn, and only a close draws on the estimates.
+claim never uses files except [files.read, Shelf.begin, Shelf.change, Shelf.lock_for_gathering]
+claim never uses plan.Plan.estimates except [gather.post_arrivals]
 
 // Works out what each product line cost in a month, such as 2027-01.
 data Options {

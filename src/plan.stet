@@ -178,6 +178,40 @@ pub fn distinct_positions(names: [Name]) -> Map<Text, Size> {
 // Returns the approved estimates for one system's figures. They're matched by name, since the
 // layout is the month's, and the plan may have been edited since that month began.
 pub fn Plan.estimates(self, system: Str, layout: Layout) -> List<Offer> {
+  // Each is for one of this system's figures, and has the value and the approver that the plan
+  // gives.
+  claim every offer in result {
+    offer.suits(layout)
+      and layout.figures[offer.figure].system == system
+      and @approves(layout.figures[offer.figure].name, offer.reading)
+  }
+
+  // No approved estimate is left out.
+  claim every at, figure in layout.figures {
+    if figure.system == system and @has_estimate(figure) {
+      any offer in result { offer.figure == at }
+    }
+  }
+
+  approved = @approved_estimates()
+  var offers = List<Offer>()
+  for at, figure in layout.figures {
+    if figure.system == system and approved.get((figure.kind, figure.name)) is some(reading) {
+      offers.push(Offer { figure: at, reading })
+    }
+  }
+
+  offers
+}
+
+fn Plan.approved_estimates(self) -> Map<(Kind, Name), Reading> {
+  claim every (kind, name), reading in result {
+    reading.value.kind() == kind and @approves(name, reading)
+  }
+
+  claim every each in @expenses { each.estimate is none or result.has((:expense, each.name)) }
+  claim every each in @usage { each.estimate is none or result.has((:usage, each.name)) }
+
   var approved = Map<(Kind, Name), Reading>()
   for expense in @expenses {
     estimate = expense.estimate else continue
@@ -195,12 +229,23 @@ pub fn Plan.estimates(self, system: Str, layout: Layout) -> List<Offer> {
     }
   }
 
-  var offers = List<Offer>()
-  for at, figure in layout.figures {
-    if figure.system == system and approved.get((figure.kind, figure.name)) is some(reading) {
-      offers.push(Offer { figure: at, reading })
+  approved
+}
+
+spec fn Plan.approves(self, name: Name, reading: Reading) -> Bool {
+  reading.origin is :estimate(approved_by) and match reading.value {
+    :money(value) => any expense in @expenses {
+      expense.name == name and expense.estimate == Estimate { value, approved_by }
+    }
+    :quantity(value) => any measure in @usage {
+      measure.name == name and measure.estimate == Estimate { value, approved_by }
     }
   }
+}
 
-  offers
+spec fn Plan.has_estimate(self, figure: Figure) -> Bool {
+  match figure.kind {
+    :expense => any each in @expenses { each.name == figure.name and each.estimate is not none }
+    :usage => any each in @usage { each.name == figure.name and each.estimate is not none }
+  }
 }

@@ -15,6 +15,13 @@ pub data Answer { offers: List<Offer> = [], problems: List<Text> = [] }
 data Reply is Json { month: YearMonth, figures: Map<Text, json.RawJson> }
 
 pub fn System.ask(self, period: YearMonth, layout: Layout) -> Answer {
+  // A system speaks only for its own figures, and can't pass for a person or an estimate.
+  claim every offer in result.offers {
+    offer.suits(layout)
+      and layout.figures[offer.figure].system == @name
+      and offer.reading.origin is :system
+  }
+
   response = @api.get("/{period}.json") catch e {
     if e.cause is :missing { return failed("it has no figures for {period} (404)") }
     return failed(e.operator_message())
