@@ -1,0 +1,167 @@
+// Runs the real close with drawn cutoffs, polling, reply times and arrivals, and checks from the
+// journal when each figure was estimated and when it was taken. Times are in ms from the start.
+import sim
+import time
+import server/scenarios { FakeResponse, PeerRequest, Peers, peer_address, run_command }
+import ./main
+
+with scenarios
+
+// ## Generated timetables
+// Figure n comes from system n % 3. The first four are expenses, and the last two are usage.
+
+type Step = Int where 0 <= it <= 24
+data Timing { cutoff: Step, reply: Step }
+data Due { ready: Step?, has_estimate: Bool }
+data Timetable { poll: Step, systems: [Timing; 3], figures: [Due; 6] }
+
+// The steps are coarse, so that things often happen at the same moment.
+fn Timetable.poll_ms(self) -> Int { 500 * (1 + @poll) }
+fn Timing.cutoff_ms(self) -> Int { 500 * (1 + @cutoff) }
+fn Timing.reply_ms(self) -> Int { 125 * @reply }
+fn Due.is_ready_by(self, ms: Int) -> Bool { @ready is some(step) and 500 * step <= ms }
+
+fn real_number(figure: Int) -> Text {
+  if figure < 4 { "1{figure}.00" } else { "1{figure}" }
+}
+
+fn estimated_number(figure: Int) -> Text { "9{real_number(figure)}" }
+
+fn Timetable.plan_text(self) -> Text {
+  var systems = List<Text>(), figures = List<Text>()
+  for at, timing in @systems {
+    cutoff = F64(timing.cutoff_ms()) / 1000.0
+    systems.push(
+      "\{'name': 's{at}', 'url': '{peer_address("s{at}")}', 'cutoff_seconds': {cutoff}\}"
+    )
+  }
+
+  for at, due in @figures {
+    var fields = "'name': 'f{at}', 'system': 's{at % 3}'"
+    if at < 4 { fields += ", 'to': 'works'" }
+    if due.has_estimate {
+      fields += ", 'estimate': \{'value': {estimated_number(at)}, 'approved_by': 'Ruth'\}"
+    }
+
+    figures.push("\{{fields}\}")
+  }
+
+  text = """
+    \{
+      'poll_seconds': {F64(@poll_ms()) / 1000.0},
+      'systems': [{systems.join(", ")}],
+      'expenses': [{figures[..4].join(", ")}],
+      'usage': [{figures[4..].join(", ")}],
+      'departments': [
+        \{'name': 'works', 'spread': [\{'to': 'pumps', 'by': 'f4'\}, \{'to': 'valves', 'by': 'f5'\}]\}
+      ],
+      'product_lines': ['pumps', 'valves']
+    \}
+    """
+  text.replace("'", `"`)
+}
+
+// The systems send what's ready when they're asked, and note when each figure first gets there.
+shared type Systems {
+  timetable: Timetable? = none,
+  start: Moment = Moment.epoch(),
+  delivered: Map<Int, Int> = Map(),
+}
+
+Systems is Peers {
+  fn respond(edit self, request: PeerRequest) -> FakeResponse {
+    timetable = @timetable else panic("the test sets a timetable")
+    system = request.peer.trim_prefix("s").to_int() else panic("the firm has no such system")
+    (now, delay_ms) = ((Clock.now() - @start).ms(), timetable.systems[system].reply_ms())
+
+    var figures = List<Text>()
+    for at, due in timetable.figures {
+      if at % 3 == system and due.is_ready_by(now) {
+        figures.push("\"f{at}\":{real_number(at)}")
+        _ = @delivered.get_or_insert(at, now + delay_ms)
+      }
+    }
+
+    FakeResponse { body: `{"month":"2027-01","figures":{` + figures.join(",") + `}}`, delay_ms }
+  }
+}
+
+with Peers = Systems {}
+
+// ## The rules
+
+// Things that are closer together than this count as happening at once, in either order.
+// A simulated save takes 4 ms. Beginning the month takes a few, and six events may each need one.
+const tie_ms = 50
+
+// When the journal has this line, which it may have only once.
+fn time_of(journal: Str, line: Str) -> Int? {
+  expect journal.count(line) <= 1
+  entry = try journal.split_text("\n\n").first_where(each => each.contains(line))
+  at = time.parse(entry.cut('\n').0) else panic("an entry begins with its time")
+  (at - Peers.start).ms()
+}
+
+fn check_close(timetable: Timetable) {
+  sim.set_max_delay(0ms)
+  plan = timetable.plan_text()
+  scenarios.run(main.main, autostart: false, files: [("plan.json", plan)], () => {
+    Peers.timetable = timetable
+    Peers.start = Clock.now()
+    outcome = run_command("close 2027-01")
+    end = (Clock.now() - Peers.start).ms()
+    journal = run_command("journal 2027-01").stdout
+
+    var settled = List<Int>()
+    for at, due in timetable.figures {
+      cutoff = timetable.systems[at % 3].cutoff_ms()
+      taken = time_of(journal, "f{at} = {real_number(at)} (from its system)")
+      estimated = time_of(journal, "f{at} = {estimated_number(at)} (estimate approved by Ruth)")
+      expect journal.count("figure f{at} ") == [taken, estimated].count(ms => ms is not none)
+
+      // A figure is taken as it arrives, for as long as the close runs, even after its cutoff.
+      delivered = Peers.delivered.get(at)
+      if taken is some(ms) {
+        // The simulator's delays are in whole milliseconds, so a reply can seem one early.
+        expect delivered is some(arrival) and arrival - 1 <= ms < arrival + tie_ms
+      } else if delivered is some(arrival) {
+        expect arrival > end - tie_ms
+      }
+
+      // An approved estimate is used at the cutoff, unless the figure has come by then.
+      if estimated is some(ms) {
+        expect due.has_estimate and cutoff <= ms < cutoff + tie_ms
+        if taken is some(later) { expect later >= ms }
+      } else if due.has_estimate {
+        expect taken is some(ms) and ms < cutoff + tie_ms
+      }
+
+      is_listed = outcome.stdout.cut_text("Estimates to correct").1
+        ?.lines()
+        .any(line => line.starts_with("  f{at} ") and line.ends_with("approved by Ruth"))
+      expect is_listed == (estimated is not none and taken is none)
+
+      if (estimated else taken) is some(ms) { settled.push(ms) } else { expect end >= cutoff }
+    }
+
+    // The month closes with its last figure, and nothing is waited for after the last cutoff.
+    if settled.size == timetable.figures.size {
+      expect outcome.exit_code == 0 and settled.any(ms => end < ms + tie_ms)
+    } else {
+      expect outcome.exit_code == 1
+        and timetable.systems.any(timing => end < timing.cutoff_ms() + tie_ms)
+    }
+  })
+}
+
+test "an estimate is used just when it's approved and its figure misses the cutoff" (
+  timetable: Timetable,
+) {
+  check_close(timetable)
+}
+
+test "a month whose figures all have estimates always closes" (drawn: Timetable) {
+  var timetable = drawn
+  for edit due in timetable.figures { due.has_estimate = true }
+  check_close(timetable)
+}
