@@ -114,7 +114,8 @@ fn check_close(timetable: Timetable) {
 
     var settled = List<Int>()
     for at, due in timetable.figures {
-      cutoff = timetable.systems[at % 3].cutoff_ms()
+      timing = timetable.systems[at % 3]
+      cutoff = timing.cutoff_ms()
       taken = time_of(journal, "f{at} = {real_number(at)} (from its system)")
       estimated = time_of(journal, "f{at} = {estimated_number(at)} (estimate approved by Ruth)")
       expect journal.count("figure f{at} ") == [taken, estimated].count(ms => ms is not none)
@@ -134,6 +135,12 @@ fn check_close(timetable: Timetable) {
         if taken is some(later) { expect later >= ms }
       } else if due.has_estimate {
         expect taken is some(ms) and ms < cutoff + tie_ms
+      }
+
+      // A figure that was ready in good time is never treated as late, however rare the polls are.
+      // That's time for the request that's under way and one more, with a second to spare.
+      if due.is_ready_by(cutoff - 2 * timing.reply_ms() - 1000 - tie_ms) {
+        expect taken is not none and estimated is none
       }
 
       is_listed = outcome.stdout.cut_text("Estimates to correct").1
@@ -164,4 +171,13 @@ test "a month whose figures all have estimates always closes" (drawn: Timetable)
   var timetable = drawn
   for edit due in timetable.figures { due.has_estimate = true }
   check_close(timetable)
+}
+
+test "a figure that's ready between the last poll and the cutoff isn't estimated" {
+  // Every figure is ready at 0.5 s. The cutoff is at 3 s, and the poll is the default of 5 s.
+  check_close(Timetable {
+    poll: 9,
+    systems: [Timing { cutoff: 5, reply: 1 }; 3],
+    figures: [Due { ready: 1, has_estimate: each(true, false) }; 6],
+  })
 }

@@ -51,13 +51,36 @@ pub fn close(shelf: Shelf, config: Config) -> Month {
 
 // Goes on past the cutoff, so that a late figure replaces its estimate if the month is still open.
 fn keep_asking(system: System, period: YearMonth, layout: Layout, poll: Duration) {
+  cutoff = Clock.monotonic() + system.cutoff
   var previous: Answer? = none
   loop {
+    asked = Clock.monotonic()
     answer = system.ask(period, layout)
+    reply_time = Clock.monotonic() - asked
+
     if previous != answer and not queue.put(events, :answered(system.name, answer)) { return }
     previous = answer
-    if tasks.sleep(poll) is not :woke { return }
+
+    pause = pause_before_asking(poll, reply_time, cutoff - Clock.monotonic())
+    if tasks.sleep(pause) is not :woke { return }
   }
+}
+
+// How much slower than the one before it the last reply may be, and still beat the cutoff.
+const last_call_margin = 1s
+
+// A pause is cut short for a last call before the cutoff. Otherwise a figure that was ready in time
+// would count as late, only because nobody had asked for it.
+fn pause_before_asking(poll: Duration, reply_time: Duration, until_cutoff: Duration) -> Duration {
+  until_last_call = until_cutoff - reply_time - last_call_margin
+  if until_last_call > 0s { min(poll, until_last_call) } else { poll }
+}
+
+test pause_before_asking {
+  5s, 200ms, 1m     => 5s
+  5s, 200ms, 3s     => 1800ms
+  5s, 200ms, 1200ms => 5s
+  5s, 200ms, -1m    => 5s
 }
 
 fn watch_cutoff(system: System) {
