@@ -4,6 +4,7 @@ import server/scenarios {
   CommandResult, FakeResponse, PeerRequest, Peers, check_all_or_nothing, check_concurrent,
   peer_address, run_command, set_peer, start_command, wait, write_file,
 }
+import tasks
 import ./samples { january, month_with }
 
 with scenarios
@@ -304,6 +305,30 @@ test "whatever fails during a close, running it again and refreshing gives the t
     expect run_command("close 2027-01").exit_code == 0
     expect run_command("refresh 2027-01").exit_code == 0
     expect run_command("statement 2027-01").stdout == statement_of(january)
+  })
+}
+
+test "whatever fails, a close loses nothing that people saved while it ran" {
+  at_the_firm(() => {
+    // The first close leaves the month open, with only the heating's total known.
+    Peers.ready["payroll"] = ""
+    Peers.ready["works"] = ""
+    expect run_command("close 2027-01").exit_code == 1
+    Peers.ready["payroll"] = samples.payroll
+    Peers.ready["works"] = samples.works
+
+    commands: List<Text> = [
+      "close 2027-01",
+      "correct 2027-01 vans=600 --by Tom",
+      "approve 2027-01 heating=900 --by Ruth",
+    ]
+    outcomes = simulate(() => tasks.map(commands, command => run_command(command)))
+
+    closed = run_command("close 2027-01")
+    expect closed.exit_code == 0
+    words = closed.stdout.words().list().join(" ")
+    if outcomes[1].exit_code is 0 | 1 { expect words.contains("vans 600.00") }
+    if outcomes[2].exit_code == 0 { expect words.contains("heating 900.00 approved by Ruth") }
   })
 }
 

@@ -1,11 +1,14 @@
 // Compares a month, after each of a run of arrivals and corrections, with a slow model that works
 // everything out afresh from the plan's names. The model calls none of the program's code.
+import json
+import time { YearMonth }
 import ./account { Money, Quantity }
 import ./journal
 import ./month { Month, Offer }
 import ./plan { Department, Expense, Measure, Plan, Receiver }
-import ./readings { Origin, Reading, Value }
+import ./readings { Origin, Reading, Used, Value }
 import ./samples
+import ./statement
 
 // ## Generated firms
 // Of eight centers, the first five are departments. Of eight figures, the first four are expenses.
@@ -146,6 +149,29 @@ fn replay(edit standing: List<journal.Posting>, changes: [journal.Change]) {
   }
 }
 
+// The words after a name, on the statement's row for a total or an estimate.
+fn printed_row(text: Str, name: Str) -> List<Text>? {
+  (tables, _) = text.cut_text("Held up because")
+  line = try tables.lines().first_where(each => each.starts_with("  {name} "))
+  line.trim().trim_prefix(name).words().map(word => Text(word))
+}
+
+fn compare_statement(month: Month, figures: Map<Text, Known>, totals: Map<Text, Known>) {
+  text = statement.render(YearMonth { year: 2027, month: 1 }, month)
+  for at in 0..8 {
+    row = printed_row(text, "c{at}")?.join(" ")
+    if totals.get("c{at}") is some(total) {
+      mark = if total.is_marked { " *" } else { "" }
+      approval = if month.approvals[at] is none { "not approved" } else { "approved by Ruth" }
+      expect row == "{Money.units(total.units)}{mark} {approval}"
+    } else {
+      expect row == "waiting"
+    }
+
+    expect (printed_row(text, "f{at}") is not none) == (figures.get("f{at}")?.is_marked == true)
+  }
+}
+
 fn compare(firm: Firm, corrections: [List<Arrival>]) {
   plan = firm.plan()
   var month = Month(plan.layout()), figures = Map<Text, Known>()
@@ -158,13 +184,16 @@ fn compare(firm: Firm, corrections: [List<Arrival>]) {
     samples.approve_all(edit month)
     earlier = copy month
     month.record(arrivals.map(arrival => arrival.offer()))
-    replay(edit standing, journal.changes(earlier, month))
+    changes = journal.changes(earlier, month)
+    replay(edit standing, changes)
 
     for center, account in month.ledger.accounts {
       (was, now) = (before.get("c{center}"), after.get("c{center}"))
       expect account.total?.amount.units == now?.units
       expect account.total?.is_estimated == now?.is_marked
       expect (month.approvals[center] is not none) == (was is not none and was?.units == now?.units)
+      expect changes.any(change => change is :withdrawn(name, _) and name == "c{center}")
+        == (was is not none and was?.units != now?.units)
       if now is some(total) {
         posted = standing.filter(posting => posting.to == "c{center}")
         expect posted.sum(posting => posting.amount.units) == total.units
@@ -177,6 +206,9 @@ fn compare(firm: Firm, corrections: [List<Arrival>]) {
       expect month.ledger.accounts[5..].sum(line => line.total?.amount.units else 0) == spent
     }
   }
+
+  compare_statement(month, figures, model_totals(plan, figures))
+  expect json.decode<Month>(json.encode(month)) == month
 }
 
 test "figures that trickle in match the model" (firm: Firm, arrivals: List<Arrival>) {
@@ -191,4 +223,29 @@ test "corrections to a whole month match the model" (
   var every_figure = List<Arrival>()
   for figure in 0..8 { every_figure.push(Arrival { ..first[figure], figure }) }
   compare(firm, List.filled(1, every_figure) + corrections)
+}
+
+test "a month with the largest expenses that are accepted adds up, prints and reads back" (
+  firm: Firm,
+  parts: [u8; 4],
+  is_credit: [Bool; 4],
+  usage: [Used; 4],
+) {
+  amounts = Money.units(Int.max_value()).split_by_weights(parts.map(part => Int(part) + 1))
+    else panic("the weights are positive")
+  var offers = List<Offer>()
+  for at, amount in amounts {
+    spent = if is_credit[at] { -amount } else { amount }
+    offers.push(Offer { figure: at, reading: Reading { value: :money(spent), origin: :system } })
+    offers.push(Offer {
+      figure: at + 4,
+      reading: Reading { value: :quantity(usage[at]), origin: :system },
+    })
+  }
+
+  var month = Month(firm.plan().layout())
+  month.record(offers)
+  text = statement.render(YearMonth { year: 2027, month: 1 }, month)
+  expect text.contains("all expenses") == month.ledger.is_closed()
+  expect json.decode<Month>(json.encode(month)) == month
 }
