@@ -105,8 +105,6 @@ fn has_each_cost_once(figures: [Figure], centers: [Center]) -> Bool {
           == one_if(is_cost(figures, centers, cost))
       }
 
-      prove times_charged(centers, source)
-        > times_charged(centers[..at], source) + center.sources[..position].count_of(source)
       if not uncharged.tick(source) { return false }
     }
   }

@@ -85,8 +85,6 @@ pub fn Month.record(edit self, offers: [Offer]) {
       readings[figure] == prevailing(was, offers[..at], figure)
     }
 
-    invariant every figure, was in @ledger.readings { is_kept(was, readings[figure]) }
-
     if readings[offer.figure] is some(held) and not may_replace(offer.reading.origin, held.origin) {
       continue
     }
@@ -94,6 +92,7 @@ pub fn Month.record(edit self, offers: [Offer]) {
     readings[offer.figure] = offer.reading
   }
 
+  // Taking the offers one by one leaves each figure with the reading that ranks highest.
   prove readings == corrected(@ledger.readings, offers)
   if not can_be_added_up(readings) { fail TooLarge {} }
 

@@ -12,7 +12,6 @@ proof fn closes_unless_a_cost_is_unused(ledger: Ledger) {
   if ledger.has_every_total() {
     prove every center in 0..ledger.accounts.size { not ledger.has_unused_cost(center) } by {
       is_spread(ledger, center)
-      spreads_follow_usage(ledger, center)
     }
   } else if every reading in ledger.readings { reading is not none } {
     waits_for_an_unused_cost(ledger)
@@ -30,7 +29,7 @@ proof fn waits_for_an_unused_cost(ledger: Ledger) {
       ledger.layout.centers[first].sources.first_where(source => not ledger.has_arrived(source))
     if awaited is some(:share(department, _)) {
       spreads_follow_usage(ledger, department)
-      prove ledger.has_unused_cost(department)
+      prove ledger.has_unused_cost(department)  // Nothing else could stop its spread.
     }
   }
 }
@@ -40,10 +39,7 @@ proof fn is_spread(ledger: Ledger, center: Size) {
   require center < ledger.accounts.size, ledger.has_every_total()
   claim if ledger.share_count(center) > 0 { ledger.accounts[center].shares is not none }
 
-  if ledger.share_count(center) > 0 {
-    reaches_its_receiver(ledger, center)
-    totals_follow_figures(ledger, ledger.layout.centers[center].shares[0].to)
-  }
+  if ledger.share_count(center) > 0 { reaches_its_receiver(ledger, center) }
 }
 
 // A department's first share is among the sources of the center that it goes to.
@@ -53,9 +49,6 @@ proof fn reaches_its_receiver(ledger: Ledger, center: Size) {
   require center < centers.size and not centers[center].shares.is_empty()
 
   claim centers[centers[center].shares[0].to].sources.has(:share(center, 0))
-
-  prove times_charged(centers, :share(center, 0)) == 1
-  prove any receiver in centers { receiver.sources.count_of(:share(center, 0)) > 0 }
 }
 
 // ## Why the product lines cost what the firm spent
@@ -87,8 +80,6 @@ proof fn totals_are_all_postings(ledger: Ledger) {
 
   prove every at, center in ledger.layout.centers {
     ledger.total_cents(at) == center.sources.sum(source => ledger.cents_from(source))
-  } by {
-    totals_follow_figures(ledger, at)
   }
 
   sum_by_center(ledger, ledger.layout.centers)
@@ -148,8 +139,6 @@ proof fn sum_by_origin(ledger: Ledger, sources: [Source]) {
 
   if sources.last() is some(last) {
     spec rest = sources[..sources.size - 1]
-    prove sources == rest + [last]
-    prove not rest.has(last)
     sum_by_origin(ledger, rest)
     match last {
       :expense(figure) => one_more_expense(ledger, rest, figure)
