@@ -3,6 +3,7 @@
 ## Open questions
 - **Does next month's correction of an estimate go into the old month or the new one?** The old one. Its statement is restated, and nothing is carried into the next month.
 - **Is a cutoff a date, or a length of time?** A length of time for each system, counted from the start of each run of `close`.
+- **Has a figure missed its cutoff if its system had it, but hadn't been asked?** The cutoff goes by when the reply arrives, so each system gets a last call. That's timed from its previous reply to arrive a second before the cutoff. A figure that's ready only after that call may count as late.
 - **What should happen to a department's cost when all of its usage figures are zero?** It isn't guessed. The month stays open, or opens again, until a usage figure is corrected.
 - **How are the systems reached?** By one HTTP request for JSON, with no sign-in. README.md has the format.
 
@@ -20,6 +21,7 @@
 - A figure that misses its cutoff and has no estimate keeps the month open. Nothing counts as zero for being missing.
 - Odd cents go to the shares with the largest remainders, and in a tie to the one declared first. An expense may be negative, and usage may not.
 - One estimated usage figure marks every share of its spread. A share of 0.00 passes a mark on like any other.
+- An estimate that's in use stays until a real figure replaces it, even if the plan's estimate changes.
 - A figure that equals its estimate clears the mark and keeps the approval. A withdrawn approval doesn't return if the amount does.
 - A total has one approver, who is the latest. Names are taken on trust.
 - A figure entered by hand can only be replaced by hand. `refresh` says when a system disagrees with one.
@@ -27,4 +29,5 @@
 - During `close`, each system's answer is a correction of its own. A closed month isn't gathered again, except by `refresh`.
 - Only one `close` or `refresh` of a month runs at a time. The other commands can run beside it.
 - A month keeps the figures and spreads that the plan had when it began. Addresses, cutoffs and estimates come from the present plan. To begin a month afresh, move its folder out of books/.
+- A saved month whose routes, sums, proportions, marks or approvals don't agree is refused as damaged, by every command.
 - Figures are refused if a month's expenses and credits together wouldn't fit in a signed 64-bit count of cents, and so is a reply of over 16 MB.

@@ -30,7 +30,7 @@ The plan is plan.json, or `--plan PATH`. Months are kept in books/, or `--books 
 
 Start from [example/plan.json](example/plan.json).
 
-- `systems`: each has a `name`, a `url` and `cutoff_seconds`, counted from the start of `close`. One request may take `timeout_seconds` (30 by default), and the next follows after the plan's `poll_seconds` (5 by default).
+- `systems`: each has a `name`, a `url` and `cutoff_seconds`, counted from the start of `close`. One request may take `timeout_seconds` (30 by default), and the next follows after the plan's `poll_seconds` (5 by default), or sooner for a last call just before the cutoff.
 - `expenses` and `usage`: each figure has a `name`, a `system`, and perhaps an `estimate`, with its `value` and who it was `approved_by`. An expense goes `to` a department or a product line.
 - `departments`, in the order that they're spread: each goes `to` later departments or product lines, in proportion to the usage figures named in `by`.
 - `product_lines`: their names.
@@ -41,13 +41,24 @@ A system answers `GET URL/2027-01.json` with the figures that it has ready, and 
 
 ## What's proved, and what's tested
 
-Proved:
-- Every spread adds up to its source amount, to the cent, and every total is the sum of the costs that reach it (src/account.stet).
+Proved, for every firm and every run of corrections:
+- If a plan is accepted, its month has the figures, departments and routes that it names. Each expense and each share is charged exactly once, where the plan sends it (src/plan.stet, src/layout.stet).
+- Every spread adds up to its source amount, to the cent, and each share is less than a cent from its exact part by usage (src/account.stet).
+- No total is out of date. It's there as soon as its expenses and shares are, and it's their sum. A department is spread as soon as it has its total and its own usage figures, unless it has a cost and they're all zero. If its costs and usage stay the same, so does its spread (src/ledger.stet).
+- A month is closed exactly when it has every figure, or its estimate, and no department has a cost that nobody used. Its product lines then cost exactly what the firm spent (src/ledger.stet). The list of what holds a month up is empty only then (src/statement.stet).
 - A department's or a product line's total is marked if and only if it rests on an estimate, however many steps away (src/ledger.stet).
-- No total is out of date after a correction, and a department whose costs and usage are the same keeps the same spread (src/ledger.stet).
 - A correction withdraws approval from exactly those totals whose amounts it changes, and an approval is always for the total's present amount (src/month.stet).
-- A correction never drops a figure, or replaces one with an estimate (src/month.stet).
+- A correction takes the figures that it's given and changes no others, except that a system never overrules a person, and an estimate only fills a gap. It's refused only if the expenses would be too large to add up, and then changes nothing (src/month.stet).
+- `close` takes a system's estimates from the plan only when that system's timer has announced its cutoff. They're all of the ones that the plan approves for its figures, with the plan's values and approvers. No other command takes any from the plan (src/gather.stet, src/plan.stet, src/main.stet).
+- A system's reply gives only its own figures, and can't pass for a person's or an estimate (src/systems.stet).
 
-Checked at run time: that the product lines add up to the expenses, for every closed statement, and that a saved month's sums, marks and approvals agree, whenever it's read.
+The proofs are about calls that return. They don't rule out a panic.
 
-Only tested: turning the plan into routes for costs, looking up each amount by its route, taking in the right figures, the size of each share, cutoffs, the journal, the printed statement, and surviving crashes and simultaneous commands. Totals, marks, approvals and the journal's postings are also compared with a slow model, on generated firms.
+Checked at run time: a saved month's routes, sums, proportions, marks and approvals, whenever it's read; that each figure in a correction is one of the month's, and of the right kind; and that the statement's two reconciliation rows agree.
+
+Only tested:
+- Reading plans, replies and command lines, and that a good plan is accepted.
+- Which share gets an odd cent, the journal's postings and withdrawals, and the printed totals, marks, approvals and list of estimates. These are compared with a slow model, on generated firms (src/model.tests). The rest of the printed text is tested on the example.
+- That the largest amounts don't overflow, and that a saved month reads back, including one from the first version.
+- Timing: that a cutoff comes when it should, that figures are taken as they arrive, and that one which was ready in good time isn't estimated. Cutoffs, polls, reply times and arrivals are generated (src/cutoffs.tests).
+- Surviving crashes and simultaneous commands (src/main.tests).
