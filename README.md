@@ -49,7 +49,7 @@ Proved, for every firm and every run of corrections:
 - A department's or a product line's total is marked if and only if it rests on an estimate, however many steps away (src/ledger.stet).
 - A correction withdraws approval from exactly those totals whose amounts it changes, and an approval is always for the total's present amount (src/month.stet).
 - A correction takes the figures that it's given and changes no others, except that a system never overrules a person, and an estimate only fills a gap. It's refused only if the expenses would be too large to add up, and then changes nothing (src/month.stet).
-- `close` takes a system's estimates from the plan only when that system's timer has announced its cutoff. They're all of the ones that the plan approves for its figures, with the plan's values and approvers. No other command takes any from the plan (src/gather.stet, src/plan.stet, src/main.stet).
+- `close` takes a system's estimates from the plan only on being told that its cutoff has come. They're all of the ones that the plan approves for its figures, with the plan's values and approvers. No other command takes any from the plan (src/gather.stet, src/plan.stet, src/main.stet).
 - A system's reply gives only its own figures, and can't pass for a person's or an estimate (src/systems.stet).
 
 The proofs are about calls that return. They don't rule out a panic.
@@ -57,7 +57,8 @@ The proofs are about calls that return. They don't rule out a panic.
 Checked at run time: a saved month's routes, sums, proportions, marks and approvals, whenever it's read; that each figure in a correction is one of the month's, and of the right kind; and that the statement's two reconciliation rows agree.
 
 Only tested:
-- Reading plans, replies and command lines, and that a good plan is accepted.
+- Reading plans, replies and command lines, and which plans are accepted or refused.
+- That each command hands the figures or estimates that it got to a correction, and saves the result.
 - Which share gets an odd cent, the journal's postings and withdrawals, and the printed totals, marks, approvals and list of estimates. These are compared with a slow model, on generated firms (src/model.tests). The rest of the printed text is tested on the example.
 - That the largest amounts don't overflow, and that a saved month reads back, including one from the first version.
 - Timing: that a cutoff comes when it should, that figures are taken as they arrive, and that one which was ready in good time isn't estimated. Cutoffs, polls, reply times and arrivals are generated (src/cutoffs.tests).
