@@ -9,8 +9,10 @@ import ./samples { january, month_with }
 
 with scenarios
 
-// What each system has ready, in words such as "gas=900".
-shared type Systems { ready: Map<Text, Text>, delay_ms: Int = 0, calls: Int = 0 }
+const system_names: List<Text> = ["utility", "payroll", "works"]
+
+// What each system has ready, in words such as "gas=900", and how long it takes to reply.
+shared type Systems { ready: Map<Text, Text>, delay_ms: Map<Text, Int> = Map(), calls: Int = 0 }
 
 Systems is Peers {
   fn respond(edit self, request: PeerRequest) -> FakeResponse {
@@ -18,7 +20,8 @@ Systems is Peers {
     @calls += 1
     words = @ready.get(request.peer) else panic("the firm has no such system")
     figures = words.words().map(word => `"` + word.replace("=", `":`)).join(",")
-    FakeResponse { body: `{"month":"2027-01","figures":{` + figures + `}}`, delay_ms: @delay_ms }
+    delay_ms = @delay_ms.get(request.peer) else 0
+    FakeResponse { body: `{"month":"2027-01","figures":{` + figures + `}}`, delay_ms }
   }
 }
 
@@ -32,7 +35,7 @@ with Peers = Systems {
 
 fn plan_text() -> Text {
   var text = samples.plan_text()
-  for name in ["utility", "payroll", "works"] {
+  for name in system_names {
     text = text.replace("http://127.0.0.1:8750/{name}", peer_address(name))
   }
 
@@ -64,7 +67,7 @@ fn timed_close() -> (CommandResult, Int) {
 
 test "the systems are asked together, and a closed month isn't gathered again" {
   at_the_firm(() => {
-    Peers.delay_ms = 2000
+    for name in system_names { Peers.delay_ms[name] = 2000 }
     (outcome, seconds) = timed_close()
     expect outcome.exit_code == 0 and outcome.stdout == statement_of(january)
     expect seconds == 2
@@ -261,6 +264,31 @@ test "a refresh says so if one of the month's systems has left the plan" {
       stdout: "nothing changed\n",
       stderr: "utility: it can't be asked, since the plan no longer lists it\n",
     }
+  })
+}
+
+// ## Beginning a month afresh
+
+// The rent comes first, so every other figure moves down a place.
+fn plan_with_rent() -> Text {
+  rent = `{"name": "rent", "system": "works", "to": "repairs"}`
+  plan_text().replace(`"expenses": [`, `"expenses": [` + rent + ",")
+}
+
+test "a close that's still waiting doesn't post the gas bill as the new month's rent" {
+  at_the_firm(() => {
+    Peers.ready["works"] = "{samples.works} rent=5000"
+    Peers.delay_ms["utility"] = 900
+    earlier = start_command("close 2027-01")
+    wait(300ms)
+
+    Peers.delay_ms["utility"] = 0
+    io.rename("books/2027-01", "set-aside")
+    write_file("plan.json", plan_with_rent())
+    expect run_command("close 2027-01").exit_code == 0
+
+    _ = earlier.wait_for_exit(20s)
+    expect run_command("statement 2027-01").stdout.words().list().join(" ").contains("rent 5000.00")
   })
 }
 
