@@ -292,6 +292,48 @@ test "a close that's still waiting doesn't post the gas bill as the new month's 
   })
 }
 
+// How many seconds each system takes to reply. The slowest miss the utility's cutoff.
+type Pause = Int where 0 <= it <= 5
+data Replies { seconds: [Pause; 3] }
+
+fn reply_after(replies: Replies) {
+  for at, seconds in replies.seconds { Peers.delay_ms[system_names[at]] = 1000 * seconds }
+}
+
+type Gatherer = close | refresh
+
+table Moved | path: Path {
+  folder    | "books/2027-01"
+  book      | "books/2027-01/book.json"
+}
+
+data Afresh { earlier: Gatherer, replies: Replies, after: Pause, moved: Moved, has_new_plan: Bool }
+
+test "a month that's begun afresh takes nothing from a run that was under way" (afresh: Afresh) {
+  at_the_firm(() => {
+    if afresh.earlier is :refresh { _ = run_command("close 2027-01") }
+
+    // Every figure that the earlier run is sent begins with 777.
+    right = copy Peers.ready
+    for name, words in right { Peers.ready[name] = words.replace("=", "=777") }
+    reply_after(afresh.replies)
+    earlier = start_command("{afresh.earlier.name} 2027-01")
+    had_ended = earlier.wait_for_exit(1s * afresh.after + 500ms) is not none
+
+    io.rename(afresh.moved.path, "set-aside")
+    if afresh.has_new_plan { write_file("plan.json", plan_with_rent()) }
+    for name, words in right { Peers.ready[name] = "{words} rent=5000" }
+    Peers.delay_ms = Map()
+    _ = run_command("close 2027-01")
+    exit_code = earlier.wait_for_exit(20s)
+
+    expect run_command("close 2027-01").stdout == run_command("close 2027-01 --books clean").stdout
+    history = run_command("journal 2027-01").stdout
+    expect not history.contains("= 777") and not history.contains("estimate")
+    expect exit_code == if had_ended { 0 } else { 2 }
+  })
+}
+
 // ## Failures, and several people at once
 
 const reads: List<Text> = ["statement 2027-01"]
