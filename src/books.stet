@@ -3,15 +3,17 @@ import error
 import io
 import json { Json }
 import time { YearMonth }
+import uuid
 import ./journal { Change, Entry }
 import ./layout { Layout }
 import ./month { Month }
 
-pub data Book { month: Month, journal: List<Entry> }
+// The id tells a book from one that was begun afresh in its place. Older books have an empty one.
+pub data Book { id: Text = "", month: Month, journal: List<Entry> }
 Book is Json { is_saved = true }
 
-// Where one month's book is kept.
-pub data Shelf { books: Path, period: YearMonth }
+// Where one month's book is kept. A shelf that has a `book_id` reads and changes no other book.
+pub data Shelf { books: Path, period: YearMonth, book_id: Text? = none }
 
 // A month as it was saved, and what that changed.
 pub data Saved { month: Month, changes: List<Change> }
@@ -25,14 +27,18 @@ pub fn Shelf.begin(self, layout: Layout) {
   io.make_folders(@books)
   io.make_folders(@folder())
 
+  id = "{uuid.v4(Random.bytes(16))}"
   io.update(@file(), contents => {
     if contents is some(saved) { return copy saved }
-    json.encode(Book { month: Month(layout), journal: [] }).into_bytes()
+    json.encode(Book { id, month: Month(layout), journal: [] }).into_bytes()
   })
 }
 
 // Only one run may ask the systems at a time, or an old answer could be saved over a newer one.
-pub fn Shelf.lock_for_gathering(self) -> io.Lock {
+// The lock can't stop someone from beginning the month afresh, so the shelf also keeps to the book
+// that's there now.
+pub fn Shelf.lock_for_gathering(edit self) -> io.Lock {
+  @book_id = @read().id
   io.lock("{@folder()}/", wait: 0s) catch io.Error { reason: :busy, .. } {
     fail error.other("another run is already gathering the figures for {@period}")
   }
@@ -65,9 +71,15 @@ pub fn Shelf.change<E>(self, apply: pure fn(edit Month) fails E) -> Saved {
 
 // Reading tests the claims of Month, Ledger and Account, so sums that don't add up are refused.
 fn Shelf.decode(self, contents: [u8]) -> Book {
-  json.decode_saved<Book>(contents) catch e {
+  book = json.decode_saved<Book>(contents) catch e {
     fail error.other("the book for {@period} is damaged: {e}")
   }
+
+  if @book_id is some(id) and book.id != id {
+    fail error.other("the book for {@period} was replaced while this run was gathering its figures")
+  }
+
+  book
 }
 
 fn Shelf.not_begun(self) -> error.Error {

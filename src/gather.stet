@@ -23,7 +23,7 @@ fn events(take request: queue.Request<Event>) -> queue.Response<Event> { Events.
 
 // Returns once the month is closed, or there's nothing left to wait for. Each answer is saved as it
 // comes, so a run that's stopped can simply be started again.
-pub fn close(shelf: Shelf, config: Config) -> Month {
+pub fn close(take shelf: Shelf, config: Config) -> Month {
   shelf.begin(config.layout)
   _turn = shelf.lock_for_gathering()
 
@@ -142,9 +142,9 @@ pub data Refreshed { saved: Saved, had_problems: Bool }
 
 // Asks each system once. Their answers make one correction, so that a cost which has only moved
 // from one system to another doesn't disturb its total's approval.
-pub fn refresh(shelf: Shelf, systems: [System]) -> Refreshed {
-  layout = shelf.read().month.ledger.layout
+pub fn refresh(take shelf: Shelf, systems: [System]) -> Refreshed {
   _turn = shelf.lock_for_gathering()
+  layout = shelf.read().month.ledger.layout
 
   lost = unlisted_systems(layout, systems)
   for system in lost {
