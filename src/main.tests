@@ -105,6 +105,19 @@ test "a figure with no approved estimate keeps the month open until it has one" 
   })
 }
 
+test "a second close doesn't keep an estimate because its figure is the slower to arrive" {
+  at_the_firm(() => {
+    right = copy Peers.ready
+    Peers.ready["utility"] = ""
+    Peers.ready["works"] = samples.works.replace("vans=500", "")
+    expect run_command("close 2027-01").exit_code == 1
+
+    Peers.ready = right
+    Peers.delay_ms["utility"] = 1000
+    expect run_command("close 2027-01").stdout == statement_of(january)
+  })
+}
+
 test "a figure that's too large to add up counts as missing" {
   at_the_firm(() => {
     Peers.ready["works"] = "vans=92233720368547758.07 castings=1"
