@@ -63,6 +63,14 @@ fn timed_close() -> (CommandResult, Int) {
   (outcome, (Clock.now() - start).seconds())
 }
 
+// How many seconds each system takes to reply. The slowest miss the utility's cutoff.
+type Pause = Int where 0 <= it <= 5
+data Replies { seconds: [Pause; 3] }
+
+fn reply_after(replies: Replies) {
+  for at, seconds in replies.seconds { Peers.delay_ms[system_names[at]] = 1000 * seconds }
+}
+
 // ## Closing
 
 test "the systems are asked together, and a closed month isn't gathered again" {
@@ -115,6 +123,35 @@ test "a second close doesn't keep an estimate because its figure is the slower t
     Peers.ready = right
     Peers.delay_ms["utility"] = 1000
     expect run_command("close 2027-01").stdout == statement_of(january)
+  })
+}
+
+type Sent = nothing | wrong_figures | right_figures
+
+test "a second close gives what the systems have now, whichever of them answers first" (
+  at_first: [Sent; 3],
+  replies: Replies,
+) {
+  at_the_firm(() => {
+    write_file("plan.json", plan_text().replace(`"cutoff_seconds": 3`, `"cutoff_seconds": 10`))
+    right = copy Peers.ready
+    for at, name in system_names {
+      // Without the vans, the month stays open.
+      words = right.get(name)?.replace("vans=500", "") else panic("the firm has this system")
+      Peers.ready[name] = match at_first[at] {
+        :nothing => ""
+        :wrong_figures => words.replace("=", "=777")
+        :right_figures => words
+      }
+    }
+
+    expect run_command("close 2027-01").exit_code == 1
+
+    Peers.ready = right
+    reply_after(replies)
+    (outcome, seconds) = timed_close()
+    expect outcome.exit_code == 0 and outcome.stdout == statement_of(january)
+    expect replies.seconds.max() == seconds
   })
 }
 
@@ -303,14 +340,6 @@ test "a close that's still waiting doesn't post the gas bill as the new month's 
     _ = earlier.wait_for_exit(20s)
     expect run_command("statement 2027-01").stdout.words().list().join(" ").contains("rent 5000.00")
   })
-}
-
-// How many seconds each system takes to reply. The slowest miss the utility's cutoff.
-type Pause = Int where 0 <= it <= 5
-data Replies { seconds: [Pause; 3] }
-
-fn reply_after(replies: Replies) {
-  for at, seconds in replies.seconds { Peers.delay_ms[system_names[at]] = 1000 * seconds }
 }
 
 type Gatherer = close | refresh
