@@ -27,6 +27,7 @@
 - A figure entered by hand can only be replaced by hand. `refresh` says when a system disagrees with one.
 - A system can change a figure, but can't take one back by leaving it out.
 - During `close`, each system's answer is a correction of its own. A closed month isn't gathered again, except by `refresh`.
+- A `close` of an open month waits for each system's first reply, error or cutoff, even once it has every figure. It doesn't wait for a system whose figures were all entered by hand.
 - Only one `close` or `refresh` of a month runs at a time. The other commands can run beside it.
 - A month keeps the figures and spreads that the plan had when it began. Addresses, cutoffs and estimates come from the present plan. To begin a month afresh, move its folder out of books/. A `close` or `refresh` that's under way then fails, and saves nothing in the new month.
 - A saved month whose routes, sums, proportions, marks or approvals don't agree is refused as damaged, by every command.

@@ -21,8 +21,8 @@ shared port Events = queue.Queue<Event> { handle }
 
 fn events(take request: queue.Request<Event>) -> queue.Response<Event> { Events.handle(request) }
 
-// Returns once the month is closed, or there's nothing left to wait for. Each answer is saved as it
-// comes, so a run that's stopped can simply be started again.
+// Returns once there's nothing left to wait for. Each answer is saved as it comes, so a run that's
+// stopped can simply be started again.
 pub fn close(take shelf: Shelf, config: Config) -> Month {
   shelf.begin(config.layout)
   _turn = shelf.lock_for_gathering()
@@ -118,10 +118,16 @@ fn next_event(patience: Duration) -> tasks.Next<Event> {
   tasks.limit_waits(patience, () => queue.pop(events))
 }
 
-// A system is waited for until its cutoff, if it owes a figure or hasn't been heard in this run.
+// A system is waited for until its cutoff, if it owes a figure. So is one that hasn't been heard in
+// this run, even if the month has all it needs, since it may replace what an earlier run saved.
 fn is_worth_waiting(ledger: Ledger, before_cutoff: Set<Text>, unheard: Set<Text>) -> Bool {
-  owing = Set.of(ledger.missing_figures().map(at => Text(ledger.layout.figures[at].system)))
-  not ledger.is_closed() and before_cutoff.has_any(owing.union(unheard))
+  for at, figure in ledger.layout.figures {
+    if not before_cutoff.has(figure.system) { continue }
+    held = ledger.readings[at] else return true
+    if unheard.has(figure.system) and held.origin is not :hand(_) { return true }
+  }
+
+  false
 }
 
 fn post(shelf: Shelf, system: Str, answer: Answer) -> Month {

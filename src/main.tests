@@ -1,8 +1,8 @@
 // These tests run the real main against the example firm's three systems, on a simulated disk,
 // network and clock. The utility's cutoff is 3 s, and the others' is 10 s.
 import server/scenarios {
-  CommandResult, FakeResponse, PeerRequest, Peers, check_all_or_nothing, check_concurrent,
-  peer_address, run_command, set_peer, start_command, wait, write_file,
+  CommandResult, FakeResponse, PeerRequest, PeerResponse, Peers, check_all_or_nothing,
+  check_concurrent, peer_address, run_command, set_peer, start_command, wait, write_file,
 }
 import tasks
 import ./samples { january, month_with }
@@ -123,6 +123,26 @@ test "a second close doesn't keep an estimate because its figure is the slower t
     Peers.ready = right
     Peers.delay_ms["utility"] = 1000
     expect run_command("close 2027-01").stdout == statement_of(january)
+  })
+}
+
+table Trouble | peer: PeerResponse | is_by_hand: Bool | seconds: Int {
+  error       | :status(500)       | false            | 0
+  silence     | :stall             | false            | 3
+  not_needed  | :stall             | true             | 0
+}
+
+test "a second close waits for one try at most, and not for figures that a person has entered" {
+  trouble = each(Trouble.all)
+  at_the_firm(() => {
+    Peers.ready["works"] = samples.works.replace("vans=500", "")
+    _ = run_command("close 2027-01")
+    if trouble.is_by_hand { _ = run_command("correct 2027-01 gas=900 --by Tom") }
+
+    Peers.ready["works"] = samples.works
+    set_peer("utility", trouble.peer)
+    (outcome, seconds) = timed_close()
+    expect outcome.stdout == statement_of(january) and seconds == trouble.seconds
   })
 }
 
