@@ -98,6 +98,22 @@ test "a silent system gets its estimate at the cutoff, and other branches don't 
   })
 }
 
+test "a system whose request timed out is asked again before its cutoff" {
+  at_the_firm(() => {
+    plan = plan_text()
+      .replace(`"poll_seconds": 1`, `"poll_seconds": 60`)
+      .replace(`"cutoff_seconds": 3`, `"cutoff_seconds": 60`)
+    write_file("plan.json", plan)
+    Peers.delay_ms["utility"] = 100_000
+    closing = start_command("close 2027-01")
+    wait(1s)
+
+    Peers.delay_ms["utility"] = 0
+    expect closing.wait_for_exit(2m) == 0
+    expect closing.stdout() == statement_of(january)
+  })
+}
+
 test "a figure with no approved estimate keeps the month open until it has one" {
   at_the_firm(() => {
     Peers.ready["works"] = samples.works.replace("vans=500", "")
