@@ -11,15 +11,22 @@ with scenarios
 // Figure n comes from system n % 3. The first four are expenses, and the last two are usage.
 
 type Step = Int where 0 <= it <= 24
-data Timing { cutoff: Step, reply: Step }
+data Timing { cutoff: Step, reply: Step, hang: Hang? = none }
 data Due { ready: Step?, has_estimate: Bool }
 data Timetable { poll: Step, systems: [Timing; 3], figures: [Due; 6] }
+
+// The first request from this step on gets no reply, and times out.
+data Hang { from: Step, timeout: Step }
 
 // The steps are coarse, so that things often happen at the same moment.
 fn Timetable.poll_ms(self) -> Int { 500 * (1 + @poll) }
 fn Timing.cutoff_ms(self) -> Int { 500 * (1 + @cutoff) }
 fn Timing.reply_ms(self) -> Int { 125 * @reply }
 fn Due.is_ready_by(self, ms: Int) -> Bool { @ready is some(step) and 500 * step <= ms }
+
+fn Timing.timeout_ms(self) -> Int {
+  if @hang is some(hang) { @reply_ms() + 250 * (1 + hang.timeout) } else { 30_000 }
+}
 
 fn real_number(figure: Int) -> Text {
   if figure < 4 { "1{figure}.00" } else { "1{figure}" }
@@ -30,10 +37,9 @@ fn estimated_number(figure: Int) -> Text { "9{real_number(figure)}" }
 fn Timetable.plan_text(self) -> Text {
   var systems = List<Text>(), figures = List<Text>()
   for at, timing in @systems {
-    cutoff = F64(timing.cutoff_ms()) / 1000.0
-    systems.push(
-      "\{'name': 's{at}', 'url': '{peer_address("s{at}")}', 'cutoff_seconds': {cutoff}\}"
-    )
+    (cutoff, timeout) = (F64(timing.cutoff_ms()) / 1000.0, F64(timing.timeout_ms()) / 1000.0)
+    waits = "'cutoff_seconds': {cutoff}, 'timeout_seconds': {timeout}"
+    systems.push("\{'name': 's{at}', 'url': '{peer_address("s{at}")}', {waits}\}")
   }
 
   for at, due in @figures {
@@ -66,13 +72,19 @@ shared type Systems {
   timetable: Timetable? = none,
   start: Moment = Moment.epoch(),
   delivered: Map<Int, Int> = Map(),
+  hung_until: Map<Int, Int> = Map(),
 }
 
 Systems is Peers {
   fn respond(edit self, request: PeerRequest) -> FakeResponse {
     timetable = @timetable else panic("the test sets a timetable")
     system = request.peer.trim_prefix("s").to_int() else panic("the firm has no such system")
-    (now, delay_ms) = ((Clock.now() - @start).ms(), timetable.systems[system].reply_ms())
+    timing = timetable.systems[system]
+    (now, delay_ms) = ((Clock.now() - @start).ms(), timing.reply_ms())
+    if timing.hang is some(hang) and now >= 500 * hang.from and not @hung_until.has(system) {
+      @hung_until[system] = now + timing.timeout_ms()
+      return FakeResponse { delay_ms: 60_000 }
+    }
 
     var figures = List<Text>()
     for at, due in timetable.figures {
@@ -138,8 +150,10 @@ fn check_close(timetable: Timetable) {
       }
 
       // A figure that was ready in good time is never treated as late, however rare the polls are.
-      // That's time for the request that's under way and one more, with a second to spare.
-      if due.is_ready_by(cutoff - 2 * timing.reply_ms() - 1000 - tie_ms) {
+      // That's time for one request, and for either a second or the request that's under way. A
+      // request that hangs is no excuse, if it has timed out by then.
+      in_good_time = cutoff - timing.reply_ms() - max(timing.reply_ms(), 1000) - tie_ms
+      if due.is_ready_by(in_good_time) and (Peers.hung_until.get(at % 3) else 0) <= in_good_time {
         expect taken is not none and estimated is none
       }
 
