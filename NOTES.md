@@ -3,7 +3,7 @@
 ## Open questions
 - **Does next month's correction of an estimate go into the old month or the new one?** The old one. Its statement is restated, and nothing is carried into the next month.
 - **Is a cutoff a date, or a length of time?** A length of time for each system, counted from the start of each run of `close`.
-- **Has a figure missed its cutoff if its system had it, but hadn't been asked?** The cutoff goes by when the reply arrives, so each system gets a last call. That's timed from its previous reply to arrive a second before the cutoff. A figure that's ready only after that call may count as late.
+- **Has a figure missed its cutoff if its system had it, but hadn't been asked?** The cutoff goes by when the reply arrives, so each system gets a last call. That's timed from its previous reply to arrive a second before the cutoff, or made at once if a request ran past that time and over a second is left. A figure that's ready only after that call may count as late. So does one whose request is still hanging at the cutoff, since no second one is sent beside it.
 - **What should happen to a department's cost when all of its usage figures are zero?** It isn't guessed. The month stays open, or opens again, until a usage figure is corrected.
 - **How are the systems reached?** By one HTTP request for JSON, with no sign-in. README.md has the format.
 

@@ -70,16 +70,21 @@ fn keep_asking(system: System, period: YearMonth, layout: Layout, poll: Duration
 const last_call_margin = 1s
 
 // A pause is cut short for a last call before the cutoff. Otherwise a figure that was ready in time
-// would count as late, only because nobody had asked for it.
+// would count as late, only because nobody had asked for it. If the time for that call passed
+// during a request, there's no pause at all.
 fn pause_before_asking(poll: Duration, reply_time: Duration, until_cutoff: Duration) -> Duration {
+  if until_cutoff <= last_call_margin { return poll }
+
   until_last_call = until_cutoff - reply_time - last_call_margin
-  if until_last_call > 0s { min(poll, until_last_call) } else { poll }
+  min(poll, max(until_last_call, 0s))
 }
 
 test pause_before_asking {
   5s, 200ms, 1m     => 5s
   5s, 200ms, 3s     => 1800ms
-  5s, 200ms, 1200ms => 5s
+  5s, 200ms, 1200ms => 0s
+  5s, 30s, 4s       => 0s
+  5s, 200ms, 1s     => 5s
   5s, 200ms, -1m    => 5s
 }
 
