@@ -5,6 +5,11 @@
 - **Is a cutoff a date, or a length of time?** A length of time for each system, counted from the start of each run of `close`.
 - **Has a figure missed its cutoff if its system had it, but hadn't been asked?** The cutoff goes by when the reply arrives, so each system gets a last call. That's timed from its previous reply to arrive a second before the cutoff, or made at once if a request ran past that time and over a second is left. A figure that's ready only after that call may count as late. So does one whose request is still hanging at the cutoff, since no second one is sent beside it.
 - **What should happen to a department's cost when all of its usage figures are zero?** It isn't guessed. The month stays open, or opens again, until a usage figure is corrected.
+- **Should a figure that the plan doesn't declare be reported?** It's ignored without a word, since a system may serve others too. So a new expense that nobody added to the plan is missing from a statement that still reconciles.
+- **Should a second `close` take all of the systems' changes as one correction, as `refresh` does?** Each answer is a correction of its own, so that no branch waits. If two systems' changes cancel out in a total, it still loses its approval. Running `refresh` first avoids that.
+- **Should totals be marked outside the statement?** They aren't. `approve` and the journal print a total that rests on an estimate with no `*`.
+- **Should a month that has begun follow a figure to another system, or a system to its new name?** It doesn't. If the old system has left the plan, its figures are neither asked for nor estimated, and only `refresh` names it. If it's still listed, `refresh` asks it and finds nothing changed.
+- **Should a book be refused in another month's folder?** It isn't. A copy of January's folder under February's name prints as February's closed statement.
 - **How are the systems reached?** By one HTTP request for JSON, with no sign-in. README.md has the format.
 
 ## Rules that must always hold
@@ -26,9 +31,10 @@
 - A total has one approver, who is the latest. Names are taken on trust.
 - A figure entered by hand can only be replaced by hand. `refresh` says when a system disagrees with one.
 - A system can change a figure, but can't take one back by leaving it out.
-- During `close`, each system's answer is a correction of its own. A closed month isn't gathered again, except by `refresh`.
+- A closed month isn't gathered again, except by `refresh`.
 - A `close` of an open month waits for each system's first reply, error or cutoff, even once it has every figure. It doesn't wait for a system whose figures were all entered by hand.
 - Only one `close` or `refresh` of a month runs at a time. The other commands can run beside it.
 - A month keeps the figures and spreads that the plan had when it began. Addresses, cutoffs and estimates come from the present plan. To begin a month afresh, move its folder out of books/. A `close` or `refresh` that's under way then fails, and saves nothing in the new month.
 - A saved month whose routes, sums, proportions, marks or approvals don't agree is refused as damaged, by every command.
-- Figures are refused if a month's expenses and credits together wouldn't fit in a signed 64-bit count of cents, and so is a reply of over 16 MB.
+- A whole correction is refused if a month's expenses and credits together wouldn't fit in a signed 64-bit count of cents. During `close`, that reply's figures then count as missing until the reply changes or `close` is run again.
+- A reply of over 16 MB is refused, and a redirect isn't followed.

@@ -24,28 +24,28 @@ The real bill clears the marks. Pumps now cost 11954.00 and need approving again
 | `correct MONTH NAME=NUMBER… --by PERSON` | Enters figures by hand, as one correction. |
 | `journal MONTH` | Prints every figure, posting, reversal and approval. |
 
-The plan is plan.json, or `--plan PATH`. Months are kept in books/, or `--books FOLDER`. The exit code is 2 for a failure. It's 1 if `close`, `refresh` or `correct` leaves the month open, or if `refresh` had trouble with a system.
+The plan is plan.json, or `--plan PATH`. Months are kept in books/, or `--books FOLDER`, which can't hold the plan. The exit code is 2 for a failure. It's 1 if `close`, `refresh` or `correct` leaves the month open, or if `refresh` had trouble with a system.
 
 ## The plan
 
 Start from [example/plan.json](example/plan.json).
 
-- `systems`: each has a `name`, a `url` and `cutoff_seconds`, counted from the start of `close`. One request may take `timeout_seconds` (30 by default), and the next follows after the plan's `poll_seconds` (5 by default), or sooner for a last call just before the cutoff.
+- `systems`: each has a `name`, a `url` and `cutoff_seconds`, counted from the start of `close`. One request may take `timeout_seconds` (30 by default), and the next follows after the plan's `poll_seconds` (5 by default), or sooner for a last call just before the cutoff. Keep the timeout well below the cutoff, so that a request that hangs can be tried again.
 - `expenses` and `usage`: each figure has a `name`, a `system`, and perhaps an `estimate`, with its `value` and who it was `approved_by`. An expense goes `to` a department or a product line.
 - `departments`, in the order that they're spread: each goes `to` later departments or product lines, in proportion to the usage figures named in `by`.
 - `product_lines`: their names.
 
-A system answers `GET URL/2027-01.json` with the figures that it has ready, and leaves the others out or sends null. Amounts are in whole cents, and usage has up to six decimal places.
+A system answers `GET URL/2027-01.json` with the figures that it has ready, and leaves the others out or sends null. Amounts have up to two decimal places, and usage up to six.
 
     {"month": "2027-01", "figures": {"fitters": 2700.00, "hours-pumps": 200}}
 
 ## What's proved, and what's tested
 
 Proved, for every firm and every run of corrections:
-- If a plan is accepted, its month has the figures, departments and routes that it names. Each expense and each share is charged exactly once, where the plan sends it (src/plan.stet, src/layout.stet).
+- An accepted plan is laid out with the figures, departments and routes that it names. Each expense and each share is charged exactly once, where the plan sends it (src/plan.stet, src/layout.stet).
 - Every spread adds up to its source amount, to the cent, and each share is less than a cent from its exact part by usage (src/account.stet).
 - No total is out of date. It's there as soon as its expenses and shares are, and it's their sum. A department is spread as soon as it has its total and its own usage figures, unless it has a cost and they're all zero. If its costs and usage stay the same, so does its spread (src/ledger.stet).
-- A month is closed exactly when it has every figure, or its estimate, and no department has a cost that nobody used. Its product lines then cost exactly what the firm spent (src/ledger.stet). The list of what holds a month up is empty only then (src/statement.stet).
+- A month is closed exactly when it has every figure, or its estimate, and no department has a cost that nobody used. Its product lines then cost exactly the sum of the plan's expenses (src/ledger.stet). The list of what holds a month up is empty only then (src/statement.stet).
 - A department's or a product line's total is marked if and only if it rests on an estimate, however many steps away (src/ledger.stet).
 - A correction withdraws approval from exactly those totals whose amounts it changes, and an approval is always for the total's present amount (src/month.stet).
 - A correction takes the figures that it's given and changes no others, except that a system never overrules a person, and an estimate only fills a gap. It's refused only if the expenses would be too large to add up, and then changes nothing (src/month.stet).
@@ -58,8 +58,8 @@ Checked at run time: a saved month's routes, sums, proportions, marks and approv
 
 Only tested:
 - Reading plans, replies and command lines, and which plans are accepted or refused.
-- That each command hands the figures or estimates that it got to a correction, and saves the result.
+- That a month begins with its plan's layout, and that each command hands the figures or estimates that it got to a correction, and saves the result in the book that it started with.
 - Which share gets an odd cent, the journal's postings and withdrawals, and the printed totals, marks, approvals and list of estimates. These are compared with a slow model, on generated firms (src/model.tests). The rest of the printed text is tested on the example.
 - That the largest amounts don't overflow, and that a saved month reads back, including one from the first version.
-- Timing: that a cutoff comes when it should, that figures are taken as they arrive, and that one which was ready in good time isn't estimated. Cutoffs, polls, reply times and arrivals are generated (src/cutoffs.tests).
-- Surviving crashes and simultaneous commands (src/main.tests).
+- Timing: that a cutoff comes when it should, that figures are taken as they arrive, and that one which was ready in good time isn't estimated. Cutoffs, polls, reply times, timeouts and arrivals are generated (src/cutoffs.tests).
+- Running `close` again, beginning a month afresh, and surviving crashes and simultaneous commands (src/main.tests).
