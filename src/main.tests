@@ -378,6 +378,32 @@ test "a close that's still waiting doesn't post the gas bill as the new month's 
   })
 }
 
+// Makes a book look like one that was saved before books had ids.
+fn remove_id(book: Path) {
+  io.save(book, `{` + (io.read_text(book).cut(',').1 else panic("a book has several fields")))
+}
+
+test "a refresh doesn't post the gas bill as the rent of an older book that's put back" {
+  at_the_firm(() => {
+    Peers.ready["works"] = "{samples.works} rent=5000"
+    _ = run_command("close 2027-01")
+    write_file("plan.json", plan_with_rent())
+    with_rent = run_command("close 2027-01 --books kept").stdout
+    remove_id("books/2027-01/book.json")
+    remove_id("kept/2027-01/book.json")
+
+    Peers.ready = Map.of_pairs([("utility", "gas=900"), ("payroll", ""), ("works", "")])
+    Peers.delay_ms["utility"] = 900
+    earlier = start_command("refresh 2027-01")
+    wait(300ms)
+    io.rename("kept/2027-01/book.json", "books/2027-01/book.json")
+
+    exit_code = earlier.wait_for_exit(20s)
+    expect run_command("statement 2027-01").stdout == with_rent
+    expect exit_code == 2
+  })
+}
+
 type Gatherer = close | refresh
 
 table Moved | path: Path {
