@@ -1,4 +1,5 @@
 import system { FakeDisk }
+import ./plan { Plan }
 import ./samples { firm, january, month_with, offers }
 
 with Fs, Disk, FileInfo, FileControl = FakeDisk.new()
@@ -35,6 +36,32 @@ test "a book whose sums don't add up is refused" {
   _ = save_january()
   io.save(shelf().file(), io.read_text(shelf().file()).replace(each("7333.33", "11933.33"), "1.00"))
   expect shelf().read() fails error.Error { .. }
+}
+
+// The example's plan with two of its expenses swapped, which may be the same one.
+type ExpenseAt = Int where 0 <= it < 5
+data Replacement { first: ExpenseAt, second: ExpenseAt, has_same_id: Bool }
+
+test "gathered figures are saved only in their own book, and under their own names" (
+  drawn: Replacement,
+) {
+  var gathering = shelf()
+  gathering.begin(firm())
+  _turn = gathering.lock_for_gathering()
+
+  var edited = json.decode<Plan>(samples.plan_text())
+  edited.expenses.swap(drawn.first, drawn.second)
+  id: Text = if drawn.has_same_id { shelf().read().id } else { "another" }
+  replacement = Book { id, month: Month(edited.layout()), journal: [] }
+  io.save(shelf().file(), json.encode(replacement))
+
+  if drawn.has_same_id and drawn.first == drawn.second {
+    _ = gathering.change((edit month) => month.record(offers(january)))
+    expect shelf().read().month == month_with(january)
+  } else {
+    expect gathering.change((edit month) => month.record(offers(january))) fails error.Error { .. }
+    expect shelf().read() == replacement
+  }
 }
 
 // The first version saved this one. It has an estimate, a figure entered by hand and an approval.
