@@ -12,8 +12,13 @@ import ./month { Month }
 pub data Book { id: Text = "", month: Month, journal: List<Entry> }
 Book is Json { is_saved = true }
 
-// Where one month's book is kept. A shelf that has a `book_id` reads and changes no other book.
-pub data Shelf { books: Path, period: YearMonth, book_id: Text? = none }
+// Which book a run gathers figures for. Figures go by their places in a layout, so it counts too.
+pub data Identity { id: Text, layout: Layout }
+
+fn Book.identity(self) -> Identity { Identity { id: @id, layout: @month.ledger.layout } }
+
+// Where one month's book is kept. A shelf that `keeps_to` a book reads and changes no other.
+pub data Shelf { books: Path, period: YearMonth, keeps_to: Identity? = none }
 
 // A month as it was saved, and what that changed.
 pub data Saved { month: Month, changes: List<Change> }
@@ -38,7 +43,7 @@ pub fn Shelf.begin(self, layout: Layout) {
 // The lock can't stop someone from beginning the month afresh, so the shelf also keeps to the book
 // that's there now.
 pub fn Shelf.lock_for_gathering(edit self) -> io.Lock {
-  @book_id = @read().id
+  @keeps_to = @read().identity()
   io.lock("{@folder()}/", wait: 0s) catch io.Error { reason: :busy, .. } {
     fail error.other("another run is already gathering the figures for {@period}")
   }
@@ -75,7 +80,7 @@ fn Shelf.decode(self, contents: [u8]) -> Book {
     fail error.other("the book for {@period} is damaged: {e}")
   }
 
-  if @book_id is some(id) and book.id != id {
+  if @keeps_to is some(identity) and book.identity() != identity {
     fail error.other("the book for {@period} was replaced while this run was gathering its figures")
   }
 
