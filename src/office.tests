@@ -1,0 +1,74 @@
+// What the office is told, by the real main, at a firm that's small enough to check by eye.
+import server/scenarios { FakeResponse, PeerRequest, Peers, peer_address, run_command }
+import ./main
+
+with scenarios
+
+// The figures that each system sends, as JSON's members. One that isn't here answers 404.
+shared type Systems { sends: Map<Text, Text> = Map() }
+
+Systems is Peers {
+  fn respond(edit self, request: PeerRequest) -> FakeResponse {
+    figures = @sends.get(request.peer) else return FakeResponse { status: 404 }
+    FakeResponse { body: `{"month": "2027-01", "figures": {` + figures + ` }}` }
+  }
+}
+
+with Peers = Systems {}
+
+const works_figures = `"vans": 500.00, "area-pumps": 1, "area-valves": 2`
+
+fn plan_text() -> Text {
+  text = """
+    \{
+      'poll_seconds': 1,
+      'systems': [
+        \{'name': 'utility', 'url': '{peer_address("utility")}', 'cutoff_seconds': 0.2\},
+        \{'name': 'works', 'url': '{peer_address("works")}', 'cutoff_seconds': 0.2\}
+      ],
+      'expenses': [
+        \{'name': 'gas', 'system': 'utility', 'to': 'heating', {estimate(900)}\},
+        \{'name': 'vans', 'system': 'works', 'to': 'repairs', {estimate(500)}\}
+      ],
+      'usage': [
+        \{'name': 'area-pumps', 'system': 'works', {estimate(1)}\},
+        \{'name': 'area-valves', 'system': 'works', {estimate(2)}\}
+      ],
+      'departments': [\{
+        'name': 'heating',
+        'spread': [\{'to': 'pumps', 'by': 'area-pumps'\}, \{'to': 'valves', 'by': 'area-valves'\}]
+      \}],
+      'product_lines': ['pumps', 'valves', 'repairs']
+    \}
+    """
+  text.replace("'", `"`)
+}
+
+fn estimate(value: Int) -> Text {
+  "\"estimate\": \{\"value\": {value}, \"approved_by\": \"Ruth\"\}"
+}
+
+fn at_the_office(scene: fn()) {
+  plan = plan_text()
+  scenarios.run(main.main, autostart: false, files: [("plan.json", plan)], scene)
+}
+
+// What a command prints, which has to succeed.
+fn printed(command: Str) -> Text {
+  outcome = run_command(command)
+  expect outcome.exit_code == 0
+  outcome.stdout
+}
+
+// ## Figures that are sent but not counted
+
+test "an expense that nobody added to the plan is named" {
+  at_the_office(() => {
+    Peers.sends["utility"] = `"gas": 930.00, "electricity": 4100.00`
+    Peers.sends["works"] = works_figures
+    closed = run_command("close 2027-01")
+    expect closed.exit_code == 0
+    expect closed.stdout.ends_with("none\n\nSent but not counted\n  electricity from utility\n")
+    expect closed.stderr.ends_with("sent but not counted: electricity from utility\n")
+  })
+}
