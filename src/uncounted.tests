@@ -1,0 +1,151 @@
+// Runs the real close and refresh on drawn replies, and checks that no figure goes unmentioned.
+import json
+import sim
+import server/scenarios { FakeResponse, PeerRequest, Peers, peer_address, run_command, write_file }
+import ./main
+
+with scenarios
+
+// ## Generated replies
+// The month takes gas from the utility, vans from the works, and nothing from the bank. The vans
+// have no estimate, so it often stays open.
+
+// These two lists are in byte order. Plans and replies have them the other way round.
+const system_names: List<Text> = ["bank", "utility", "works"]
+
+table Label | sent: Str    | printed: Str {
+  empty     | ""           | `""`
+  digits    | "4100"       | "4100"
+  capital   | "Meter 2"    | `"Meter 2"`
+  gas       | "gas"        | "gas"
+  vans      | "vans"       | "vans"
+  two_lines | "é\n  \"oil" | `"é\n  \"oil"`
+}
+
+fn is_taken(system: Str, label: Label) -> Bool {
+  (system == "utility" and label is :gas) or (system == "works" and label is :vans)
+}
+
+table Sent  | json: Str? {
+  nothing   | none
+  null      | "null"
+  amount    | "930.00"
+  zero      | "0"
+  words     | `"null"`
+  object    | `{"total": null}`
+  too_large | "-92233720368547758.08"
+}
+
+type Fault = error | cut_short | another_month
+data Reply { figures: [Sent; 6], fault: Fault? }
+type Gatherer = close | refresh
+
+// After the first round, the plan may say that the gas comes from the works.
+data Round { command: Gatherer, replies: [Reply; 3], has_moved_gas: Bool }
+
+fn Round.plan_text(self) -> Text {
+  var systems = List<Text>()
+  for _, name in reverse system_names {
+    systems.push("\{'name': '{name}', 'url': '{peer_address(name)}', 'cutoff_seconds': 1\}")
+  }
+
+  text = """
+    \{
+      'systems': [{systems.join(", ")}],
+      'expenses': [
+        \{'name': 'vans', 'system': 'works', 'to': 'pumps'\},
+        \{'name': 'gas', 'system': '{if @has_moved_gas { "works" } else { "utility" }}',
+          'to': 'pumps', 'estimate': \{'value': 900, 'approved_by': 'Ruth'\}\}
+      ],
+      'product_lines': ['pumps']
+    \}
+    """
+  text.replace("'", `"`)
+}
+
+shared type Systems { round: Round? = none, sends_only_what_is_taken: Bool = false }
+
+Systems is Peers {
+  fn respond(edit self, request: PeerRequest) -> FakeResponse {
+    round = @round else panic("the test sets a round")
+    reply = round.replies[system_names.find(request.peer) else panic("there's no such system")]
+
+    var members = List<Text>()
+    for at, label in reverse Label.all {
+      if @sends_only_what_is_taken and not is_taken(request.peer, label) { continue }
+      members.push("{json.quote(label.sent)}: {reply.figures[at].json else continue} ")
+    }
+
+    body = `{"month": "2027-01", "figures": {` + members.join(",") + `}}`
+    match reply.fault {
+      none => FakeResponse { body }
+      some(:error) => FakeResponse { status: 500, body }
+      some(:cut_short) => FakeResponse { body: body.trim_suffix(`}`) }
+      some(:another_month) => FakeResponse { body: body.replace("2027-01", "2026-12") }
+    }
+  }
+}
+
+with Peers = Systems {}
+
+// ## The rules
+
+fn expected_lines(system: Str, reply: Reply) -> List<Text> {
+  Label.all
+    .filter(label => reply.figures[Int(label)] is not :nothing | :null)
+    .filter(label => not is_taken(system, label))
+    .map(label => "{label.printed} from {system}")
+}
+
+fn check_rounds(rounds: [Round]) {
+  // The replies arrive together, so a close has the bank's, though it wouldn't wait for it.
+  sim.set_max_delay(0ms)
+  scenarios.run(main.main, autostart: false, () => {
+    var by_system = List.filled(3, List<Text>()), is_closed = false
+    for round in rounds {
+      if round.command is :refresh or not is_closed {
+        for at, reply in round.replies {
+          if reply.fault is none { by_system[at] = expected_lines(system_names[at], reply) }
+        }
+      }
+
+      listed = by_system.flat_map(lines => lines)
+      var section = listed.map(line => "  {line}\n").join("")
+      if not listed.is_empty() { section = "\nSent but not counted\n{section}" }
+
+      // The same month is kept in plain/, where nothing uncounted is ever sent.
+      write_file("plan.json", round.plan_text())
+      Peers.round = round
+      Peers.sends_only_what_is_taken = true
+      plain = run_command("{round.command.name} 2027-01 --books plain")
+      Peers.sends_only_what_is_taken = false
+      outcome = run_command("{round.command.name} 2027-01")
+
+      statement = run_command("statement 2027-01").stdout
+      expect statement == run_command("statement 2027-01 --books plain").stdout + section
+      expect outcome.stdout == plain.stdout + (if round.command is :close { section } else { "" })
+      expect outcome.exit_code == plain.exit_code
+      named = outcome.stderr.lines().filter_map(line => line.strip_prefix("sent but not counted: "))
+      expect named.join("\n") == listed.join("\n")
+      is_closed = not statement.contains("NOT CLOSED")
+    }
+
+    expect journal_lines("books") == journal_lines("plain")
+  })
+}
+
+// Leaves out each entry's time.
+fn journal_lines(books: Str) -> Text {
+  journal = run_command("journal 2027-01 --books {books}").stdout
+  journal.lines().filter(line => not line.ends_with("Z")).join("\n")
+}
+
+type LaterRounds = List<Round> where it.size <= 4
+
+test "what a system last sent is taken or listed, and listing it changes nothing else" (
+  first: [Reply; 3],
+  later: LaterRounds,
+) {
+  opening = Round { command: :close, replies: first, has_moved_gas: false }
+  check_rounds(List.filled(1, opening) + later)
+}
