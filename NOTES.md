@@ -5,7 +5,6 @@
 - **Is a cutoff a date, or a length of time?** A length of time for each system, counted from the start of each run of `close`.
 - **Has a figure missed its cutoff if its system had it, but hadn't been asked?** The cutoff goes by when the reply arrives, so each system gets a last call. That's timed from its previous reply to arrive a second before the cutoff, or made at once if a request ran past that time and over a second is left. A figure that's ready only after that call may count as late. So does one whose request is still hanging at the cutoff, since no second one is sent beside it.
 - **What should happen to a department's cost when all of its usage figures are zero?** It isn't guessed. The month stays open, or opens again, until a usage figure is corrected.
-- **Should a figure that the plan doesn't declare be reported?** It's ignored without a word, since a system may serve others too. So a new expense that nobody added to the plan is missing from a statement that still reconciles.
 - **Should a second `close` take all of the systems' changes as one correction, as `refresh` does?** Each answer is a correction of its own, so that no branch waits. If two systems' changes cancel out in a total, it still loses its approval. Running `refresh` first avoids that.
 - **Should totals be marked outside the statement?** They aren't. `approve` and the journal print a total that rests on an estimate with no `*`.
 - **Should a month that has begun follow a figure to another system, or a system to its new name?** It doesn't. If the old system has left the plan, its figures are neither asked for nor estimated, and only `refresh` names it. If it's still listed, `refresh` asks it and finds nothing changed.
@@ -20,6 +19,7 @@
 5. A correction redoes only the postings that it affects, and leaves none out of date.
 6. An estimate is used only if it was approved and its figure missed the cutoff. It never replaces a real figure.
 7. A crash, or two people working at once, never loses a figure or an approval that was accepted.
+8. Every figure in a system's latest readable reply is one that the month takes from it, or is listed on the statement.
 
 ## Other rules
 - A month is closed when it has every declared figure, or its estimate, and every total. That doesn't need approvals, and a total can be approved while it's marked.
@@ -36,5 +36,6 @@
 - Only one `close` or `refresh` of a month runs at a time. The other commands can run beside it.
 - A month keeps the figures and spreads that the plan had when it began. Addresses, cutoffs and estimates come from the present plan. To begin a month afresh, move its folder out of books/. A `close` or `refresh` that's under way then fails, and saves nothing in the new month. Books from before there were ids are told apart only by their figures and spreads.
 - A saved month whose routes, sums, proportions, marks or approvals don't agree is refused as damaged, by every command.
-- A whole correction is refused if a month's expenses and credits together wouldn't fit in a signed 64-bit count of cents. During `close`, that reply's figures then count as missing until the reply changes or `close` is run again.
+- A whole correction is refused if a month's expenses and credits together wouldn't fit in a signed 64-bit count of cents. During `close`, that reply's figures then count as missing until the reply changes or `close` is run again. The uncounted names in a refused reply are still kept.
+- Uncounted names are sorted as they were sent, before any quoting. A system that leaves the plan keeps its last ones.
 - A reply of over 16 MB is refused, and a redirect isn't followed.

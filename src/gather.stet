@@ -7,8 +7,9 @@ import ./books { Saved, Shelf }
 import ./config { Config }
 import ./layout { Layout }
 import ./ledger { Ledger }
-import ./month { Month, Offer, TooLarge }
+import ./month { Month, Offer, TooLarge, Uncounted }
 import ./plan { Plan }
+import ./statement
 import ./systems { Answer, System }
 
 // ## Closing
@@ -36,7 +37,7 @@ pub fn close(take shelf: Shelf, config: Config) -> Month {
   if month.ledger.is_closed() { return month }
 
   with Events = queue.Queue<Event>.new(2 * config.systems.size) {
-    tasks.cancel_when(
+    posted = tasks.cancel_when(
       () => post_arrivals(shelf, config, month),
       () => tasks.each_index(config.systems.size, at => {
         system = config.systems[at]
@@ -46,6 +47,8 @@ pub fn close(take shelf: Shelf, config: Config) -> Month {
         )
       }),
     )
+
+    note_unposted(shelf) else posted
   }
 }
 
@@ -119,6 +122,16 @@ fn post_arrivals(shelf: Shelf, config: Config, take month: Month) -> Month {
   month
 }
 
+// Replies that weren't waited for may have come during the last save. They're too late to be
+// posted, but are still their systems' latest. Returns none if there weren't any.
+fn note_unposted(shelf: Shelf) -> Month? {
+  latest = queue.drain(events).filter_map(event => {
+    if event is :answered(_, answer) { answer.uncounted } else { none }
+  })
+
+  if latest.is_empty() { none } else { save(shelf, [], latest).month }
+}
+
 fn next_event(patience: Duration) -> tasks.Next<Event> {
   tasks.limit_waits(patience, () => queue.pop(events))
 }
@@ -138,13 +151,28 @@ fn is_worth_waiting(ledger: Ledger, before_cutoff: Set<Text>, unheard: Set<Text>
 fn post(shelf: Shelf, system: Str, answer: Answer) -> Month {
   for problem in answer.problems { tell(system, problem) }
 
-  saved = shelf.change((edit month) => month.record(answer.offers)) catch TooLarge(refusal) {
+  latest: List<Uncounted> = if answer.uncounted is some(names) { [names] } else { [] }
+  saved = save(shelf, answer.offers, latest) catch TooLarge(refusal) {
     tell(system, "{refusal.text()}")
     return shelf.read().month
   }
 
   for change in saved.changes { tell(system, change.line()) }
   saved.month
+}
+
+// Saves the offers as one correction. The uncounted names are kept even if that's refused.
+fn save(shelf: Shelf, offers: [Offer], latest: [Uncounted]) -> Saved {
+  shelf.change((edit month) => {
+    for uncounted in latest { month.note_uncounted(uncounted) }
+    month.record(offers)
+  }) catch TooLarge(refusal) {
+    _ = shelf.change((edit month) => {
+      for uncounted in latest { month.note_uncounted(uncounted) }
+    })
+
+    fail refusal
+  }
 }
 
 // ## Late corrections
@@ -168,8 +196,14 @@ pub fn refresh(take shelf: Shelf, systems: [System]) -> Refreshed {
   }
 
   offers = answers.flat_map(answer => answer.offers)
-  saved = shelf.change((edit month) => month.record(offers))
+  latest = answers.filter_map(answer => answer.uncounted)
+  saved = save(shelf, offers, latest) catch TooLarge(refusal) {
+    tell_uncounted(shelf.read().month)
+    fail refusal
+  }
+
   tell_overruled(offers, saved.month.ledger)
+  tell_uncounted(saved.month)
 
   had_problems = not lost.is_empty() or answers.any(answer => not answer.problems.is_empty())
   Refreshed { saved, had_problems }
@@ -190,6 +224,12 @@ fn tell_overruled(offers: [Offer], ledger: Ledger) {
         "it has {figure.name} at {offer.reading.value.number()}, but {kept} stands",
       )
     }
+  }
+}
+
+pub fn tell_uncounted(month: Month) {
+  for figure in statement.uncounted_figures(month) {
+    io.print_error("sent but not counted: {figure}")
   }
 }
 

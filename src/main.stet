@@ -56,6 +56,7 @@ fn load_config() -> Config {
 
 fn close(shelf: Shelf) -> u8 {
   month = gather.close(shelf, load_config())
+  gather.tell_uncounted(month)
   io.write_stdout(statement.render(shelf.period, month))
   exit_code(month)
 }

@@ -348,7 +348,8 @@ test "a refresh says so if one of the month's systems has left the plan" {
     expect run_command("refresh 2027-01") == CommandResult {
       exit_code: 1,
       stdout: "nothing changed\n",
-      stderr: "utility: it can't be asked, since the plan no longer lists it\n",
+      stderr: "utility: it can't be asked, since the plan no longer lists it\n"
+        + "sent but not counted: gas from gasworks\n",
     }
   })
 }

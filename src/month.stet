@@ -1,14 +1,19 @@
-// One month's ledger and the approvals of its totals. Figures only change through `record`.
+// One month's ledger, the approvals of its totals, and the names of figures that it doesn't count.
+// Figures only change through `record`.
 import json { Json }
 import ./account { Money }
-import ./layout { Layout }
+import ./layout { Layout, Name }
 import ./ledger { Ledger }
 import ./readings { Origin, Person, Reading, as_cost }
 
 pub data Approval { by: Person, amount: Money }
 
 // There's a place in `approvals` for each center.
-pub type Month { pub readonly ledger: Ledger, pub readonly approvals: List<Approval?> }
+pub type Month {
+  pub readonly ledger: Ledger,
+  pub readonly approvals: List<Approval?>,
+  pub readonly uncounted: Map<Text, Set<Text>> = Map(),  // by system
+}
   claim @approvals.size == @ledger.accounts.size
 
   // Nobody's name stands beside an amount that they didn't approve.
@@ -25,6 +30,9 @@ pub data Offer { figure: Size, reading: Reading }
 pub fn Offer.suits(self, layout: Layout) -> Bool {
   @figure < layout.figures.size and layout.figures[@figure].kind == @reading.value.kind()
 }
+
+// The names in one reply that the month doesn't take from that system.
+pub data Uncounted { system: Name, names: Set<Text> }
 
 pub data TooLarge {}
 pub type Unapprovable = not_known | differs(total: Money)
@@ -53,7 +61,7 @@ table may_replace(offered: Origin, held: Origin) -> Bool {
 pub fn Month.record(edit self, offers: [Offer]) {
   require offers.all(offer => offer.suits(@ledger.layout))
   claim if fails { self == old self }
-  claim @ledger.layout == old @ledger.layout
+  claim @ledger.layout == old @ledger.layout and identical(@uncounted, old @uncounted)
 
   // Each figure becomes the reading that ranks highest, of the one it had and those offered for it.
   claim if succeeds { @ledger.readings == corrected(old @ledger.readings, offers) }
@@ -151,7 +159,7 @@ fn can_be_added_up(readings: [Reading?]) -> Bool {
 pub fn Month.approve(edit self, center: Size, take by: Person, seen: Money) {
   require center < @approvals.size
   claim succeeds == ((old @ledger).accounts[center].total?.amount == seen)
-  claim @ledger == old @ledger
+  claim @ledger == old @ledger and identical(@uncounted, old @uncounted)
   claim every other, approval in old @approvals {
     @approvals[other]
       == if succeeds and other == center { Approval { by: old by, amount: seen } } else { approval }
@@ -160,4 +168,29 @@ pub fn Month.approve(edit self, center: Size, take by: Person, seen: Money) {
   total = @ledger.amount(center) else fail Unapprovable.not_known
   if total != seen { fail Unapprovable.differs(total) }
   @approvals[center] = Approval { by, amount: total }
+}
+
+pub fn Month.note_uncounted(edit self, latest: Uncounted) {
+  // Only this system's names change. No total or approval does.
+  claim identical(@ledger, old @ledger) and @approvals == old @approvals
+  claim every system: Text {
+    every name: Text {
+      @lists(system, name)
+        == if system == latest.system {
+          latest.names.has(name)
+        } else {
+          (old self).lists(system, name)
+        }
+    }
+  }
+
+  if latest.names.is_empty() {
+    _ = @uncounted.swap_remove(latest.system)
+  } else {
+    @uncounted[latest.system] = latest.names
+  }
+}
+
+spec fn Month.lists(self, system: Text, name: Text) -> Bool {
+  @uncounted.get(system) is some(names) and names.has(name)
 }

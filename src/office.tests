@@ -1,5 +1,8 @@
 // What the office is told, by the real main, at a firm that's small enough to check by eye.
-import server/scenarios { FakeResponse, PeerRequest, Peers, peer_address, run_command }
+import server/scenarios {
+  FakeResponse, PeerRequest, Peers, peer_address, run_command, set_peer, start_command, wait,
+  write_file,
+}
 import ./main
 
 with scenarios
@@ -70,5 +73,29 @@ test "an expense that nobody added to the plan is named" {
     expect closed.exit_code == 0
     expect closed.stdout.ends_with("none\n\nSent but not counted\n  electricity from utility\n")
     expect closed.stderr.ends_with("sent but not counted: electricity from utility\n")
+  })
+}
+
+test "a figure that comes from the wrong system is listed, and its estimate is used" {
+  at_the_office(() => {
+    set_peer("utility", :stall)
+    Peers.sends["works"] = `"gas": 930.00, ` + works_figures
+    expect printed("close 2027-01").ends_with(
+      "  gas  900.00  due from utility  approved by Ruth\n\nSent but not counted\n  gas from works\n"
+    )
+  })
+}
+
+test "a close that's waiting follows a reply that changes only in what isn't counted" {
+  at_the_office(() => {
+    write_file("plan.json", plan_text().replace(`"cutoff_seconds": 0.2`, `"cutoff_seconds": 5`))
+    Peers.sends["utility"] = `"gas": 930.00, "oil": 1`
+    closing = start_command("close 2027-01")
+    wait(500ms)
+    expect printed("statement 2027-01").ends_with("counted\n  oil from utility\n")
+
+    Peers.sends["utility"] = `"gas": 930.00, "electricity": 4100.00`
+    expect closing.wait_for_exit(10s) == 0
+    expect closing.stdout().ends_with("counted\n  electricity from utility\n")
   })
 }

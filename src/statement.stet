@@ -1,7 +1,9 @@
 // The statement that the accounts office reads.
+import json
 import time { YearMonth }
 import unicode
 import ./account { Cost, add_up, all_known }
+import ./layout { Name }
 import ./ledger { Ledger }
 import ./month { Month }
 import ./readings { as_cost }
@@ -25,6 +27,12 @@ pub fn render(period: YearMonth, month: Month) -> Text {
   if not ledger.is_closed() {
     text += "\nHeld up because\n"
     for reason in holdups(ledger) { text += "  {reason}\n" }
+  }
+
+  uncounted = uncounted_figures(month)
+  if not uncounted.is_empty() {
+    text += "\nSent but not counted\n"
+    for figure in uncounted { text += "  {figure}\n" }
   }
 
   text
@@ -119,4 +127,27 @@ pub fn holdups(ledger: Ledger) -> List<Text> {
   }
 
   reasons
+}
+
+pub fn uncounted_figures(month: Month) -> List<Text> {
+  month.uncounted.keys().sorted().flat_map(system => {
+    month.uncounted[system].keys().sorted().map(name => "{printed_name(name)} from {system}")
+  })
+}
+
+// A system can send any name. JSON lets some characters stand that a terminal would act on, so
+// those are escaped too.
+fn printed_name(name: Str) -> Text {
+  if Name.of(name) is not none { return name }
+
+  var printed = ""
+  for c in json.quote(name).chars {
+    if c.is_unsafe_to_print() {
+      for unit in "{c}".to_utf16() { printed += "\\u{unit.hex(4)}" }
+    } else {
+      printed.push_char(c)
+    }
+  }
+
+  printed
 }

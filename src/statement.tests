@@ -56,3 +56,9 @@ test "a cost that nobody used keeps the month open" {
   expect holdups(month.ledger)
     == ["transport can't be spread, since its usage figures are all zero"]
 }
+
+test "an odd name is printed as JSON that reads back, and can't act on a terminal" (name: Text) {
+  odd = "{name}\u{7f}\u{9b}\u{202e}\u{2028}\u{10ffff}"
+  expect json.unquote(printed_name(odd)) == odd
+  expect printed_name(odd).char_list().all(c => not c.is_unsafe_to_print())
+}

@@ -3,13 +3,18 @@ import json { Json }
 import time { YearMonth }
 import web
 import ./layout { Layout, Name }
-import ./month { Offer }
+import ./month { Offer, Uncounted }
 import ./readings { Reading, expected_number, parse_value }
 
 pub data System { name: Name, api: web.Client, cutoff: Duration }
 
-// The figures that a system had ready, and whatever was wrong with its reply.
-pub data Answer { offers: List<Offer> = [], problems: List<Text> = [] }
+// The figures that a system had ready, and whatever was wrong with its reply. `uncounted` is none
+// unless there was a readable reply for the month.
+pub data Answer {
+  offers: List<Offer> = [],
+  uncounted: Uncounted? = none,
+  problems: List<Text> = [],
+}
 
 // Each number is read by itself, so that a bad one doesn't spoil the rest.
 data Reply is Json { month: YearMonth, figures: Map<Text, json.RawJson> }
@@ -32,14 +37,14 @@ pub fn System.ask(self, period: YearMonth, layout: Layout) -> Answer {
 
 fn failed(take problem: Text) -> Answer { Answer { problems: [problem] } }
 
-fn read_reply(body: [u8], system: Str, period: YearMonth, layout: Layout) -> Answer {
+fn read_reply(body: [u8], system: Name, period: YearMonth, layout: Layout) -> Answer {
   reply = json.decode_strict<Reply>(body, ignores_unknown_names: true) catch e {
     return failed("its reply can't be read: {e.text()}")
   }
 
   if reply.month != period { return failed("it sent the figures for {reply.month}") }
 
-  var answer = Answer {}
+  var answer = Answer { uncounted: Uncounted { system, names: reply.uncounted(system, layout) } }
   for at, figure in layout.figures {
     if figure.system != system { continue }
     sent = reply.figures.get(figure.name) else continue
@@ -51,4 +56,25 @@ fn read_reply(body: [u8], system: Str, period: YearMonth, layout: Layout) -> Ans
   }
 
   answer
+}
+
+fn Reply.uncounted(self, system: Str, layout: Layout) -> Set<Text> {
+  // Whatever has a value is either one of the month's figures from this system, or is uncounted.
+  claim every name: Text {
+    result.has(name)
+      == (@figures.get(name) is some(sent)
+        and sent.text() != "null"
+        and not layout.figures.any(figure => figure.system == system and figure.name == name))
+  }
+
+  var names = Set<Text>()
+  for name, sent in @figures {
+    if sent.text() != "null" { names.add(name) }
+  }
+
+  for figure in layout.figures {
+    if figure.system == system { names.swap_remove(figure.name) }
+  }
+
+  names
 }

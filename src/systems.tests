@@ -12,8 +12,11 @@ fn answer_with(figures: Str) -> Answer {
 }
 
 test "a system speaks only for its own figures, and may leave some for later" {
-  expect answer_with(`"vans": 500.10, "gas": 1, "castings": null, "tea": 3`)
-    == Answer { offers: offers("vans=500.10") }
+  names: List<Text> = ["gas", "tea"]
+  expect answer_with(`"vans": 500.10, "gas": 1, "castings": null, "tea": 3`) == Answer {
+    offers: offers("vans=500.10"),
+    uncounted: Uncounted { system: "works", names: Set.of(names) },
+  }
 }
 
 test "a bad number is reported, and the others are taken" {
