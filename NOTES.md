@@ -19,7 +19,7 @@
 5. A correction redoes only the postings that it affects, and leaves none out of date.
 6. An estimate is used only if it was approved and its figure missed the cutoff. It never replaces a real figure.
 7. A crash, or two people working at once, never loses a figure or an approval that was accepted.
-8. Every figure in a system's latest readable reply is one that the month takes from it, or is listed on the statement.
+8. Every figure in a system's latest readable reply is one that the month takes from it, or was ignored by the plan when it came, or is listed on the statement.
 
 ## Other rules
 - A month is closed when it has every declared figure, or its estimate, and every total. That doesn't need approvals, and a total can be approved while it's marked.
@@ -34,7 +34,7 @@
 - A closed month isn't gathered again, except by `refresh`.
 - A `close` of an open month waits for each system's first reply, error or cutoff, even once it has every figure. It doesn't wait for a system whose figures were all entered by hand.
 - Only one `close` or `refresh` of a month runs at a time. The other commands can run beside it.
-- A month keeps the figures and spreads that the plan had when it began. Addresses, cutoffs and estimates come from the present plan. To begin a month afresh, move its folder out of books/. A `close` or `refresh` that's under way then fails, and saves nothing in the new month. Books from before there were ids are told apart only by their figures and spreads.
+- A month keeps the figures and spreads that the plan had when it began. Addresses, cutoffs, ignored names and estimates come from the present plan. To begin a month afresh, move its folder out of books/. A `close` or `refresh` that's under way then fails, and saves nothing in the new month. Books from before there were ids are told apart only by their figures and spreads.
 - A saved month whose routes, sums, proportions, marks or approvals don't agree is refused as damaged, by every command.
 - A whole correction is refused if a month's expenses and credits together wouldn't fit in a signed 64-bit count of cents. During `close`, that reply's figures then count as missing until the reply changes or `close` is run again. The uncounted names in a refused reply are still kept.
 - Uncounted names are sorted as they were sent, before any quoting. A system that leaves the plan keeps its last ones.

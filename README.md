@@ -31,6 +31,7 @@ The plan is plan.json, or `--plan PATH`. Months are kept in books/, or `--books 
 Start from [example/plan.json](example/plan.json).
 
 - `systems`: each has a `name`, a `url` and `cutoff_seconds`, counted from the start of `close`. One request may take `timeout_seconds` (30 by default), and the next follows after the plan's `poll_seconds` (5 by default), or sooner for a last call just before the cutoff. Keep the timeout well below the cutoff, so that a request that hangs can be tried again.
+- A system that serves others too may have `"ignore": ["water", "Meter 2"]`. From its next reply on, those names aren't listed as uncounted (see below). Ignoring never drops a figure that the month takes, and a plan that both takes and ignores a name from one system is refused.
 - `expenses` and `usage`: each figure has a `name`, a `system`, and perhaps an `estimate`, with its `value` and who it was `approved_by`. An expense goes `to` a department or a product line.
 - `departments`, in the order that they're spread: each goes `to` later departments or product lines, in proportion to the usage figures named in `by`.
 - `product_lines`: their names.

@@ -12,7 +12,14 @@ import ./systems { System }
 pub type Wait = Seconds where it > 0s, "has to be more than 0"
 
 pub data PlanFile { systems: List<Contact>, poll_seconds: Wait = 5s, plan: format.Flat<Plan> }
-pub data Contact { name: Name, url: Setting, cutoff_seconds: Wait, timeout_seconds: Wait = 30s }
+
+pub data Contact {
+  name: Name,
+  url: Setting,
+  cutoff_seconds: Wait,
+  timeout_seconds: Wait = 30s,
+  ignore: List<Text> = [],
+}
 
 pub PlanFile is Json
 
@@ -27,7 +34,14 @@ pub fn PlanFile.check(self) -> Config {
     fail bad("{figure.name} comes from {figure.system}, which isn't a declared system")
   }
 
-  Config { plan, layout, systems: @systems.map(contact => contact.connect()), poll: @poll_seconds }
+  systems = @systems.map(contact => contact.connect())
+  for figure in layout.figures {
+    if systems[declared[figure.system]].ignored.has(figure.name) {
+      fail bad("{figure.name} from {figure.system} is both taken and ignored")
+    }
+  }
+
+  Config { plan, layout, systems, poll: @poll_seconds }
 }
 
 fn Contact.connect(self) -> System {
@@ -37,5 +51,6 @@ fn Contact.connect(self) -> System {
     name: @name,
     api: web.Client { site, timeout: @timeout_seconds },
     cutoff: @cutoff_seconds,
+    ignored: Set.of(@ignore),
   }
 }

@@ -1,7 +1,7 @@
 // What the office is told, by the real main, at a firm that's small enough to check by eye.
 import server/scenarios {
-  FakeResponse, PeerRequest, Peers, peer_address, run_command, set_peer, start_command, wait,
-  write_file,
+  CommandResult, FakeResponse, PeerRequest, Peers, peer_address, run_command, set_peer,
+  start_command, wait, write_file,
 }
 import ./main
 
@@ -26,7 +26,8 @@ fn plan_text() -> Text {
     \{
       'poll_seconds': 1,
       'systems': [
-        \{'name': 'utility', 'url': '{peer_address("utility")}', 'cutoff_seconds': 0.2\},
+        \{'name': 'utility', 'url': '{peer_address("utility")}', 'cutoff_seconds': 0.2,
+          'ignore': ['water']\},
         \{'name': 'works', 'url': '{peer_address("works")}', 'cutoff_seconds': 0.2\}
       ],
       'expenses': [
@@ -63,6 +64,10 @@ fn printed(command: Str) -> Text {
   outcome.stdout
 }
 
+fn refusal(message: Str) -> CommandResult {
+  CommandResult { exit_code: 2, stderr: "costclose: {message}\n" }
+}
+
 // ## Figures that are sent but not counted
 
 test "an expense that nobody added to the plan is named" {
@@ -97,5 +102,33 @@ test "a close that's waiting follows a reply that changes only in what isn't cou
     Peers.sends["utility"] = `"gas": 930.00, "electricity": 4100.00`
     expect closing.wait_for_exit(10s) == 0
     expect closing.stdout().ends_with("counted\n  electricity from utility\n")
+  })
+}
+
+test "the list leaves out nulls and what's ignored, and lasts until the next readable reply" {
+  at_the_office(() => {
+    Peers.sends["utility"] =
+      `"gas": 930.00, "electricity": 4100.00, "water": 50.00, "Meter 2": "n/a", "oil": null`
+    Peers.sends["works"] = works_figures
+    section = "\nSent but not counted\n  \"Meter 2\" from utility\n  electricity from utility\n"
+    closed = printed("close 2027-01")
+    expect closed.contains("  all expenses       1430.00\n") and closed.ends_with(section)
+    expect printed("statement 2027-01") == closed
+
+    _ = Peers.sends.swap_remove("utility")
+    expect run_command("refresh 2027-01").exit_code == 1
+    expect printed("statement 2027-01") == closed
+
+    Peers.sends["utility"] = `"gas": 930.00`
+    expect run_command("refresh 2027-01") == CommandResult { stdout: "nothing changed\n" }
+    expect printed("statement 2027-01") + section == closed
+  })
+}
+
+test "a plan can't both take and ignore a name from one system" {
+  at_the_office(() => {
+    write_file("plan.json", plan_text().replace(`["water"]`, `["water", "vans", "gas"]`))
+    expect run_command(each("close 2027-01", "refresh 2027-01"))
+      == refusal("in the plan, gas from utility is both taken and ignored")
   })
 }

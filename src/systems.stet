@@ -6,7 +6,7 @@ import ./layout { Layout, Name }
 import ./month { Offer, Uncounted }
 import ./readings { Reading, expected_number, parse_value }
 
-pub data System { name: Name, api: web.Client, cutoff: Duration }
+pub data System { name: Name, api: web.Client, cutoff: Duration, ignored: Set<Text> = Set() }
 
 // The figures that a system had ready, and whatever was wrong with its reply. `uncounted` is none
 // unless there was a readable reply for the month.
@@ -32,21 +32,21 @@ pub fn System.ask(self, period: YearMonth, layout: Layout) -> Answer {
     return failed(e.operator_message())
   }
 
-  read_reply(response.body, @name, period, layout)
+  read_reply(response.body, self, period, layout)
 }
 
 fn failed(take problem: Text) -> Answer { Answer { problems: [problem] } }
 
-fn read_reply(body: [u8], system: Name, period: YearMonth, layout: Layout) -> Answer {
+fn read_reply(body: [u8], system: System, period: YearMonth, layout: Layout) -> Answer {
   reply = json.decode_strict<Reply>(body, ignores_unknown_names: true) catch e {
     return failed("its reply can't be read: {e.text()}")
   }
 
   if reply.month != period { return failed("it sent the figures for {reply.month}") }
 
-  var answer = Answer { uncounted: Uncounted { system, names: reply.uncounted(system, layout) } }
+  var answer = Answer { uncounted: reply.uncounted(system, layout) }
   for at, figure in layout.figures {
-    if figure.system != system { continue }
+    if figure.system != system.name { continue }
     sent = reply.figures.get(figure.name) else continue
     if parse_value(figure.kind, sent.text()) is some(value) {
       answer.offers.push(Offer { figure: at, reading: Reading { value, origin: :system } })
@@ -58,23 +58,25 @@ fn read_reply(body: [u8], system: Name, period: YearMonth, layout: Layout) -> An
   answer
 }
 
-fn Reply.uncounted(self, system: Str, layout: Layout) -> Set<Text> {
-  // Whatever has a value is either one of the month's figures from this system, or is uncounted.
+fn Reply.uncounted(self, system: System, layout: Layout) -> Uncounted {
+  // Whatever has a value is uncounted, unless it's ignored or the month takes it from this system.
+  claim result.system == system.name
   claim every name: Text {
-    result.has(name)
+    result.names.has(name)
       == (@figures.get(name) is some(sent)
         and sent.text() != "null"
-        and not layout.figures.any(figure => figure.system == system and figure.name == name))
+        and not system.ignored.has(name)
+        and not layout.figures.any(figure => figure.system == system.name and figure.name == name))
   }
 
   var names = Set<Text>()
   for name, sent in @figures {
-    if sent.text() != "null" { names.add(name) }
+    if sent.text() != "null" and not system.ignored.has(name) { names.add(name) }
   }
 
   for figure in layout.figures {
-    if figure.system == system { names.swap_remove(figure.name) }
+    if figure.system == system.name { names.swap_remove(figure.name) }
   }
 
-  names
+  Uncounted { system: system.name, names }
 }

@@ -41,12 +41,27 @@ data Reply { figures: [Sent; 6], fault: Fault? }
 type Gatherer = close | refresh
 
 // After the first round, the plan may say that the gas comes from the works.
-data Round { command: Gatherer, replies: [Reply; 3], has_moved_gas: Bool }
+data Round { command: Gatherer, replies: [Reply; 3], has_moved_gas: Bool, ignores: [[Bool; 6]; 3] }
+
+fn Round.gas_system(self) -> Str {
+  if @has_moved_gas { "works" } else { "utility" }
+}
+
+// A plan can't ignore what it takes. Once the gas has moved, it can ignore what the month takes.
+fn Round.ignored(self, system: Size) -> List<Label> {
+  Label.all.filter(label => {
+    is_planned = (label is :gas and system_names[system] == @gas_system())
+      or (label is :vans and system_names[system] == "works")
+    @ignores[system][Int(label)] and not is_planned
+  })
+}
 
 fn Round.plan_text(self) -> Text {
   var systems = List<Text>()
-  for _, name in reverse system_names {
-    systems.push("\{'name': '{name}', 'url': '{peer_address(name)}', 'cutoff_seconds': 1\}")
+  for at, name in reverse system_names {
+    contact = "'name': '{name}', 'url': '{peer_address(name)}', 'cutoff_seconds': 1"
+    ignored = @ignored(at).map(label => json.quote(label.sent)).join(", ")
+    systems.push("\{{contact}, 'ignore': [{ignored}]\}")
   }
 
   text = """
@@ -54,7 +69,7 @@ fn Round.plan_text(self) -> Text {
       'systems': [{systems.join(", ")}],
       'expenses': [
         \{'name': 'vans', 'system': 'works', 'to': 'pumps'\},
-        \{'name': 'gas', 'system': '{if @has_moved_gas { "works" } else { "utility" }}',
+        \{'name': 'gas', 'system': '{@gas_system()}',
           'to': 'pumps', 'estimate': \{'value': 900, 'approved_by': 'Ruth'\}\}
       ],
       'product_lines': ['pumps']
@@ -90,10 +105,10 @@ with Peers = Systems {}
 
 // ## The rules
 
-fn expected_lines(system: Str, reply: Reply) -> List<Text> {
+fn expected_lines(system: Str, reply: Reply, ignored: [Label]) -> List<Text> {
   Label.all
     .filter(label => reply.figures[Int(label)] is not :nothing | :null)
-    .filter(label => not is_taken(system, label))
+    .filter(label => not is_taken(system, label) and not ignored.has(label))
     .map(label => "{label.printed} from {system}")
 }
 
@@ -105,7 +120,9 @@ fn check_rounds(rounds: [Round]) {
     for round in rounds {
       if round.command is :refresh or not is_closed {
         for at, reply in round.replies {
-          if reply.fault is none { by_system[at] = expected_lines(system_names[at], reply) }
+          if reply.fault is none {
+            by_system[at] = expected_lines(system_names[at], reply, round.ignored(at))
+          }
         }
       }
 
@@ -113,11 +130,13 @@ fn check_rounds(rounds: [Round]) {
       var section = listed.map(line => "  {line}\n").join("")
       if not listed.is_empty() { section = "\nSent but not counted\n{section}" }
 
-      // The same month is kept in plain/, where nothing uncounted is ever sent.
-      write_file("plan.json", round.plan_text())
+      // The same month is kept in plain/, where nothing uncounted is ever sent or ignored.
+      write_file("plan.json", Round { ..round, ignores: [[false; 6]; 3] }.plan_text())
       Peers.round = round
       Peers.sends_only_what_is_taken = true
       plain = run_command("{round.command.name} 2027-01 --books plain")
+
+      write_file("plan.json", round.plan_text())
       Peers.sends_only_what_is_taken = false
       outcome = run_command("{round.command.name} 2027-01")
 
@@ -142,10 +161,10 @@ fn journal_lines(books: Str) -> Text {
 
 type LaterRounds = List<Round> where it.size <= 4
 
-test "what a system last sent is taken or listed, and listing it changes nothing else" (
-  first: [Reply; 3],
+test "what a system last sent is taken, ignored or listed, and listing it changes nothing else" (
+  first: Round,
   later: LaterRounds,
 ) {
-  opening = Round { command: :close, replies: first, has_moved_gas: false }
+  opening = Round { ..first, command: :close, has_moved_gas: false }
   check_rounds(List.filled(1, opening) + later)
 }
