@@ -172,6 +172,18 @@ fn compare_statement(month: Month, figures: Map<Text, Known>, totals: Map<Text, 
   }
 }
 
+// Every line about an approval has its total's amount and mark, as they are in `totals`.
+fn compare_approval_lines(changes: [journal.Change], totals: Map<Text, Known>) {
+  for line in journal.describe(changes).lines() {
+    rest =
+      line.strip_prefix("approve ") else line.strip_prefix("withdraw approval of ") else continue
+    name = rest.cut(' ').0
+    total = totals.get(name) else panic("only a known total is approved")
+    mark = if total.is_marked { " *" } else { "" }
+    expect rest == "{name} at {Money.units(total.units)}{mark} (Ruth)"
+  }
+}
+
 fn compare(firm: Firm, corrections: [List<Arrival>]) {
   plan = firm.plan()
   var month = Month(plan.layout()), figures = Map<Text, Known>()
@@ -181,11 +193,15 @@ fn compare(firm: Firm, corrections: [List<Arrival>]) {
     for arrival in arrivals { take_in(edit figures, arrival) }
 
     after = model_totals(plan, figures)
+    unapproved = copy month
     samples.approve_all(edit month)
+    compare_approval_lines(journal.changes(unapproved, month), before)
+
     earlier = copy month
     month.record(arrivals.map(arrival => arrival.offer()))
     changes = journal.changes(earlier, month)
     replay(edit standing, changes)
+    compare_approval_lines(changes, before)
 
     for center, account in month.ledger.accounts {
       (was, now) = (before.get("c{center}"), after.get("c{center}"))
