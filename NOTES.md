@@ -6,7 +6,6 @@
 - **Has a figure missed its cutoff if its system had it, but hadn't been asked?** The cutoff goes by when the reply arrives, so each system gets a last call. That's timed from its previous reply to arrive a second before the cutoff, or made at once if a request ran past that time and over a second is left. A figure that's ready only after that call may count as late. So does one whose request is still hanging at the cutoff, since no second one is sent beside it.
 - **What should happen to a department's cost when all of its usage figures are zero?** It isn't guessed. The month stays open, or opens again, until a usage figure is corrected.
 - **Should a second `close` take all of the systems' changes as one correction, as `refresh` does?** Each answer is a correction of its own, so that no branch waits. If two systems' changes cancel out in a total, it still loses its approval. Running `refresh` first avoids that.
-- **Should totals be marked outside the statement?** They aren't. `approve` and the journal print a total that rests on an estimate with no `*`.
 - **Should a month that has begun follow a figure to another system, or a system to its new name?** It doesn't. If the old system has left the plan, its figures are neither asked for nor estimated, and only `refresh` names it. If it's still listed, `refresh` asks it and finds nothing changed.
 - **Should a book be refused in another month's folder?** It isn't. A copy of January's folder under February's name prints as February's closed statement.
 - **How are the systems reached?** By one HTTP request for JSON, with no sign-in. README.md has the format.
@@ -20,6 +19,7 @@
 6. An estimate is used only if it was approved and its figure missed the cutoff. It never replaces a real figure.
 7. A crash, or two people working at once, never loses a figure or an approval that was accepted.
 8. Every figure in a system's latest readable reply is one that the month takes from it, or was ignored by the plan when it came, or is listed on the statement.
+9. An approval or a withdrawal is marked exactly when the total that it names rested on an estimate.
 
 ## Other rules
 - A month is closed when it has every declared figure, or its estimate, and every total. That doesn't need approvals, and a total can be approved while it's marked.

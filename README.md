@@ -24,6 +24,8 @@ The real bill clears the marks. Pumps now cost 11954.00 and need approving again
 | `correct MONTH NAME=NUMBER… --by PERSON` | Enters figures by hand, as one correction. |
 | `journal MONTH` | Prints every figure, posting, reversal and approval. |
 
+An approval of a total that rests on an estimate is marked too, as in `approve pumps at 11933.33 * (Ruth)`. So is a withdrawal, if its total rested on one just before the correction. Postings and reversals have no mark, and a mark that clears adds no line. A journal line stays as it was first printed, so entries that were saved before there were marks have none.
+
 The plan is plan.json, or `--plan PATH`. Months are kept in books/, or `--books FOLDER`, which can't hold the plan. The exit code is 2 for a failure. It's 1 if `close`, `refresh` or `correct` leaves the month open, or if `refresh` had trouble with a system.
 
 ## The plan

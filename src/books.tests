@@ -75,3 +75,13 @@ test "a book that the first version saved can still be read and corrected" {
   saved = shelf().change((edit month) => month.record(offers("gas=930")))
   expect saved.month.ledger.accounts == month_with("{january} vans=600 gas=930").ledger.accounts
 }
+
+test "an approval that was saved with no mark gains none, though its withdrawal is marked" {
+  io.make_folders(shelf().folder())
+  io.save(shelf().file(), first_book)
+  _ = shelf().change((edit month) => month.record(offers("gas=930")))
+
+  history = journal.render(shelf().read().journal)
+  expect history.contains("\napprove pumps at 11933.33 (Ruth)\n")
+  expect history.ends_with("\nwithdraw approval of pumps at 11933.33 * (Ruth)\n")
+}

@@ -2,9 +2,9 @@
 // posting the new amount.
 import ./account { Money }
 import ./layout { Name }
-import ./ledger { Ledger }
-import ./month { Approval, Month }
-import ./readings { Reading }
+import ./ledger { Ledger, marks_follow_estimates, rests_on_estimate }
+import ./month { Month }
+import ./readings { Person, Reading }
 
 pub data Entry { at: Moment, changes: List<Change> }
 
@@ -12,8 +12,11 @@ pub type Change =
   | figure(name: Name, reading: Reading)
   | reversed(Posting)
   | posted(Posting)
-  | withdrawn(total: Name, approval: Approval)
-  | approved(total: Name, approval: Approval)
+  | withdrawn(total: Name, approval: Signed)
+  | approved(total: Name, approval: Signed)
+
+// An approval, with the mark that its total had at the time. Older entries have no marks.
+pub data Signed { by: Person, amount: Money, is_estimated: Bool = false }
 
 // An expense that's charged to a center, or one share of a department's spread.
 pub data Posting { from: Name, to: Name, amount: Money }
@@ -59,17 +62,45 @@ fn posting_changes(was: Ledger, now: Ledger) -> List<Change> {
 }
 
 fn approval_changes(was: Month, now: Month) -> List<Change> {
+  // An approval goes by its total as it is, and a withdrawal by its total as it was.
+  claim was.ledger.layout != now.ledger.layout or every change in result {
+    match change {
+      :approved(total, approval) => is_rightly_marked(now.ledger, total, approval)
+      :withdrawn(total, approval) => is_rightly_marked(was.ledger, total, approval)
+      else => false
+    }
+  }
+
   var found = List<Change>()
   for at, center in now.ledger.layout.centers {
     if was.approvals[at] == now.approvals[at] { continue }
-    if now.approvals[at] is some(approval) {
+    if signed(now, at) is some(approval) {
       found.push(:approved(center.name, approval))
-    } else if was.approvals[at] is some(approval) {
+    } else if signed(was, at) is some(approval) {
       found.push(:withdrawn(center.name, approval))
     }
   }
 
   found
+}
+
+spec fn is_rightly_marked(ledger: Ledger, total: Name, approval: Signed) -> Bool {
+  any at, center in ledger.layout.centers {
+    center.name == total
+      and approval.is_estimated == rests_on_estimate(ledger.layout, ledger.readings, at)
+  }
+}
+
+fn signed(month: Month, center: Size) -> Signed? {
+  require center < month.approvals.size
+  claim if result is some(approval) {
+    approval.is_estimated == rests_on_estimate(month.ledger.layout, month.ledger.readings, center)
+  }
+
+  proof marks_follow_estimates(month.ledger, center)
+  approval = try month.approvals[center]
+  total = month.ledger.accounts[center].total else panic("an approved total is known")
+  Signed { by: approval.by, amount: approval.amount, is_estimated: total.is_estimated }
 }
 
 pub fn render(entries: [Entry]) -> Text {
@@ -87,8 +118,12 @@ pub fn Change.line(self) -> Text {
       "figure {name} = {reading.value.number()} ({reading.origin.describe()})"
     :reversed(posting) => "reverse {posting.amount} from {posting.from} to {posting.to}"
     :posted(posting) => "post {posting.amount} from {posting.from} to {posting.to}"
-    :withdrawn(total, approval) =>
-      "withdraw approval of {total} at {approval.amount} ({approval.by})"
-    :approved(total, approval) => "approve {total} at {approval.amount} ({approval.by})"
+    :withdrawn(total, approval) => "withdraw approval of {total} at {approval.describe()}"
+    :approved(total, approval) => "approve {total} at {approval.describe()}"
   }
+}
+
+fn Signed.describe(self) -> Text {
+  mark = if @is_estimated { " *" } else { "" }
+  "{@amount}{mark} ({@by})"
 }

@@ -276,7 +276,7 @@ spec fn is_estimate(reading: Reading?) -> Bool {
   reading is some(known) and known.origin is :estimate(_)
 }
 
-spec fn rests_on_estimate(layout: Layout, readings: [Reading?], center: Int) -> Bool {
+pub spec fn rests_on_estimate(layout: Layout, readings: [Reading?], center: Int) -> Bool {
   decreases center
 
   if not 0 <= center < layout.centers.size or readings.size != layout.figures.size { return false }

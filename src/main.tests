@@ -294,7 +294,7 @@ test "a close takes in late figures and other people's work while it waits" {
 
     Peers.ready["utility"] = "gas=930"
     wait(2s)
-    expect closing.stderr().contains("utility: withdraw approval of heating at 900.00 (Ruth)\n")
+    expect closing.stderr().contains("utility: withdraw approval of heating at 900.00 * (Ruth)\n")
 
     expect run_command("correct 2027-01 vans=500 --by Tom").exit_code == 0
     expect closing.wait_for_exit(2s) == 0
