@@ -1,6 +1,6 @@
 // What the office is told, by the real main, at a firm that's small enough to check by eye.
 import server/scenarios {
-  CommandResult, FakeResponse, PeerRequest, Peers, peer_address, run_command, set_peer,
+  CommandResult, FakeResponse, PeerRequest, Peers, peer_address, read_file, run_command, set_peer,
   start_command, wait, write_file,
 }
 import ./main
@@ -172,5 +172,30 @@ test "approvals and withdrawals are marked, and the journal keeps them as they w
 
     journal = printed("journal 2027-01")
     expect journal.contains(approved) and journal.contains(corrected)
+  })
+}
+
+// ## A book in the wrong month
+
+const february_commands: List<Text> = [
+  "close 2027-02",
+  "statement 2027-02",
+  "approve 2027-02 pumps=300.00 --by Ruth",
+  "refresh 2027-02",
+  "correct 2027-02 gas=930.00 --by Tom",
+  "journal 2027-02",
+]
+
+test "every command refuses January's book in February's folder, and leaves it untouched" {
+  at_the_office(() => {
+    closed = printed("close 2027-01")
+    book = read_file("books/2027-01/book.json") else panic("January was saved")
+    write_file("books/2027-02/book.json", book)
+    for command in february_commands {
+      expect run_command(command) == refusal("the folder for 2027-02 holds the book for 2027-01")
+      expect read_file("books/2027-02/book.json") == book
+    }
+
+    expect printed("close 2027-01") == closed
   })
 }
