@@ -1,4 +1,5 @@
 import system { FakeDisk }
+import ./month { Unapprovable, Uncounted }
 import ./plan { Plan }
 import ./samples { firm, january, month_with, offers }
 
@@ -84,4 +85,68 @@ test "an approval that was saved with no mark gains none, though its withdrawal 
   history = journal.render(shelf().read().journal)
   expect history.contains("\napprove pumps at 11933.33 (Ruth)\n")
   expect history.ends_with("\nwithdraw approval of pumps at 11933.33 * (Ruth)\n")
+}
+
+// ## A book's month
+
+type Small = Int where 1 <= it <= 2
+data Folder { year: Small, month: Small }
+type Use = read | begin | gather | repeat | mistake | correct | note
+
+fn Folder.shelf(self) -> Shelf {
+  Shelf { books: "books", period: YearMonth { year: 2026 + @year, month: @month } }
+}
+
+// Only `correct` and `note` change anything, and they do at each step.
+fn use_book(take shelf: Shelf, use: Use, step: Int) {
+  match use {
+    :read => _ = shelf.read()
+    :begin => {
+      shelf.begin(firm())
+      _ = shelf.read()
+    }
+    :gather => _ = shelf.lock_for_gathering()
+    :repeat => _ = shelf.change((edit month) => {
+      month.note_uncounted(Uncounted { system: "utility", names: Set() })
+    })
+    :mistake => {
+      _ = shelf.change((edit month) => month.approve(0, "Ruth", -1)) catch Unapprovable(_) {
+        return
+      }
+    }
+    :correct => _ = shelf.change((edit month) => month.record(offers("gas={step}")))
+    :note => _ = shelf.change((edit month) => {
+      month.note_uncounted(Uncounted { system: "works", names: Set.of(["tea-{step}"]) })
+    })
+  }
+}
+
+test "wherever a book is copied, it serves only the month that it was begun or first changed in" (
+  begun_in: Folder?,
+  steps: List<(Folder, Use)>,
+) {
+  var book = copy first_book, owner: YearMonth? = none
+  if begun_in?.shelf() is some(home) {
+    home.begin(firm())
+    book = io.read(home.file())
+    owner = home.period
+  }
+
+  for step, (folder, use) in steps {
+    place = folder.shelf()
+    io.make_folders(place.folder())
+    io.save(place.file(), book)
+
+    if owner is some(period) and period != place.period {
+      expect use_book(place, use, step) fails error.Error { .. }
+    } else {
+      use_book(place, use, step)
+      if use is :correct | :note {
+        book = io.read(place.file())
+        owner = place.period
+      }
+    }
+
+    expect io.read(place.file()) == book
+  }
 }
