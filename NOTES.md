@@ -7,7 +7,6 @@
 - **What should happen to a department's cost when all of its usage figures are zero?** It isn't guessed. The month stays open, or opens again, until a usage figure is corrected.
 - **Should a second `close` take all of the systems' changes as one correction, as `refresh` does?** Each answer is a correction of its own, so that no branch waits. If two systems' changes cancel out in a total, it still loses its approval. Running `refresh` first avoids that.
 - **Should a month that has begun follow a figure to another system, or a system to its new name?** It doesn't. If the old system has left the plan, its figures are neither asked for nor estimated, and only `refresh` names it. If it's still listed, `refresh` asks it and finds nothing changed.
-- **Should a book be refused in another month's folder?** It isn't. A copy of January's folder under February's name prints as February's closed statement.
 - **How are the systems reached?** By one HTTP request for JSON, with no sign-in. README.md has the format.
 
 ## Rules that must always hold
@@ -20,6 +19,7 @@
 7. A crash, or two people working at once, never loses a figure or an approval that was accepted.
 8. Every figure in a system's latest readable reply is one that the month takes from it, or was ignored by the plan when it came, or is listed on the statement.
 9. An approval or a withdrawal is marked exactly when the total that it names rested on an estimate.
+10. A book that knows its month is never read or changed as another's.
 
 ## Other rules
 - A month is closed when it has every declared figure, or its estimate, and every total. That doesn't need approvals, and a total can be approved while it's marked.
@@ -35,6 +35,7 @@
 - A `close` of an open month waits for each system's first reply, error or cutoff, even once it has every figure. It doesn't wait for a system whose figures were all entered by hand.
 - Only one `close` or `refresh` of a month runs at a time. The other commands can run beside it.
 - A month keeps the figures and spreads that the plan had when it began. Addresses, cutoffs, ignored names and estimates come from the present plan. To begin a month afresh, move its folder out of books/. A `close` or `refresh` that's under way then fails, and saves nothing in the new month. Books from before there were ids are told apart only by their figures and spreads.
+- An older book learns its month from any change to its figures, approvals or uncounted names. A command that changes none of those leaves it as it was.
 - A saved month whose routes, sums, proportions, marks or approvals don't agree is refused as damaged, by every command.
 - A whole correction is refused if a month's expenses and credits together wouldn't fit in a signed 64-bit count of cents. During `close`, that reply's figures then count as missing until the reply changes or `close` is run again. The uncounted names in a refused reply are still kept.
 - Uncounted names are sorted as they were sent, before any quoting. A system that leaves the plan keeps its last ones.

@@ -28,6 +28,8 @@ An approval of a total that rests on an estimate is marked too, as in `approve p
 
 The plan is plan.json, or `--plan PATH`. Months are kept in books/, or `--books FOLDER`, which can't hold the plan. The exit code is 2 for a failure. It's 1 if `close`, `refresh` or `correct` leaves the month open, or if `refresh` had trouble with a system.
 
+Every command refuses a book that's in another month's folder, and leaves it untouched. That has a limit: a book that was saved by an earlier version can't say which month it's for. It's taken as its folder's, even if it was copied there, and belongs to that month once it's next changed.
+
 ## The plan
 
 Start from [example/plan.json](example/plan.json).

@@ -9,7 +9,8 @@ import ./layout { Layout }
 import ./month { Month }
 
 // The id tells a book from one that was begun afresh in its place. Older books have an empty one.
-pub data Book { id: Text = "", month: Month, journal: List<Entry> }
+// An older book has no period either, and is taken as its folder's until it's next changed.
+pub data Book { id: Text = "", period: YearMonth? = none, month: Month, journal: List<Entry> }
 Book is Json { is_saved = true }
 
 // Which book a run gathers figures for. Figures go by their places in a layout, so it counts too.
@@ -35,7 +36,7 @@ pub fn Shelf.begin(self, layout: Layout) {
   id = "{uuid.v4(Random.bytes(16))}"
   io.update(@file(), contents => {
     if contents is some(saved) { return copy saved }
-    json.encode(Book { id, month: Month(layout), journal: [] }).into_bytes()
+    json.encode(Book { id, period: @period, month: Month(layout), journal: [] }).into_bytes()
   })
 }
 
@@ -50,6 +51,9 @@ pub fn Shelf.lock_for_gathering(edit self) -> io.Lock {
 }
 
 pub fn Shelf.read(self) -> Book {
+  // A book that knows its month is never read as another's.
+  claim if succeeds and result.period is some(period) { period == @period }
+
   @decode(io.read(@file()) catch io.Error { reason: :missing, .. } { fail @not_begun() })
 }
 
@@ -62,6 +66,12 @@ pub fn Shelf.change<E>(self, apply: pure fn(edit Month) fails E) -> Saved {
     was = copy book.month
     apply(edit book.month)
 
+    if book.month == was and contents is some(unchanged) {
+      saved = Saved { month: book.month, changes: [] }
+      return copy unchanged
+    }
+
+    book.period = @period
     changes = journal.changes(was, book.month)
     if not changes.is_empty() { book.journal.push(Entry { at: Clock.now(), changes }) }
     encoded = json.encode(book).into_bytes()
@@ -78,6 +88,10 @@ pub fn Shelf.change<E>(self, apply: pure fn(edit Month) fails E) -> Saved {
 fn Shelf.decode(self, contents: [u8]) -> Book {
   book = json.decode_saved<Book>(contents) catch e {
     fail error.other("the book for {@period} is damaged: {e}")
+  }
+
+  if book.period is some(period) and period != @period {
+    fail error.other("the folder for {@period} holds the book for {period}")
   }
 
   if @keeps_to is some(identity) and book.identity() != identity {
