@@ -450,11 +450,11 @@ table Work  | arguments: Str {
   statement | "statement 2027-01"
 }
 
-// The month is closed, and the utility has a correction waiting.
+// The month is closed, and the utility has a correction and an uncounted figure waiting.
 fn after_close(scene: fn()) {
   at_the_firm(() => {
     expect run_command("close 2027-01").exit_code == 0
-    Peers.ready["utility"] = "gas=930"
+    Peers.ready["utility"] = "gas=930 electricity=4100"
     scene()
   })
 }

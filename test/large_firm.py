@@ -8,7 +8,7 @@ import subprocess
 import threading
 import time
 
-DEPARTMENTS, SYSTEMS, LINES = 5000, 20, 50
+DEPARTMENTS, SYSTEMS, LINES, IGNORED = 5000, 20, 50, 10_000
 figures = {f"s{n}": {} for n in range(SYSTEMS)} | {"utility": {}}
 
 # No system answers until all have been asked, so asking them in turn would never close the month.
@@ -48,6 +48,7 @@ def write_plan(url):
         "departments": [],
         "product_lines": ["last"] + [f"line{n}" for n in range(LINES)],
     }
+    plan["systems"][-1]["ignore"] = [f"x{n}" for n in range(IGNORED)]
     for n in range(DEPARTMENTS):
         system = f"s{n % SYSTEMS}"
         figures[system] |= {f"cost{n}": 1000 + n, f"passed{n}": 7.5, f"used{n}": 1 + n % 3}
@@ -98,3 +99,10 @@ assert "*" not in restated
 assert row(restated, "all product lines") == [f"{other_costs + 931}.00"]
 assert row(restated, "last") == [last, "approved", "by", "Ruth"]
 assert report in run("journal")
+
+# A reply that's nearly as large as one may be, with names that are uncounted or ignored.
+others = [f"x{n}" for n in range(1_100_000)]
+figures["utility"] |= dict.fromkeys(others, 1)
+assert run("refresh") == "nothing changed\n"
+listed = "".join(f"  {name} from utility\n" for name in sorted(others[IGNORED:]))
+assert run("statement") == f"{restated}\nSent but not counted\n{listed}"
