@@ -1,13 +1,7 @@
 # Notes
 
 ## Open questions
-- **Does next month's correction of an estimate go into the old month or the new one?** The old one. Its statement is restated, and nothing is carried into the next month.
-- **Is a cutoff a date, or a length of time?** A length of time for each system, counted from the start of each run of `close`.
-- **Has a figure missed its cutoff if its system had it, but hadn't been asked?** The cutoff goes by when the reply arrives, so each system gets a last call. That's timed from its previous reply to arrive a second before the cutoff, or made at once if a request ran past that time and over a second is left. A figure that's ready only after that call may count as late. So does one whose request is still hanging at the cutoff, since no second one is sent beside it.
-- **What should happen to a department's cost when all of its usage figures are zero?** It isn't guessed. The month stays open, or opens again, until a usage figure is corrected.
-- **Should a second `close` take all of the systems' changes as one correction, as `refresh` does?** Each answer is a correction of its own, so that no branch waits. If two systems' changes cancel out in a total, it still loses its approval. Running `refresh` first avoids that.
-- **Should a month that has begun follow a figure to another system, or a system to its new name?** It doesn't. If the old system has left the plan, its figures are neither asked for nor estimated, and only `refresh` names it. If it's still listed, `refresh` asks it and finds nothing changed.
-- **How are the systems reached?** By one HTTP request for JSON, with no sign-in. README.md has the format.
+- **Should `close` wait for a system that the month needs nothing from, just to hear what else it sends?** It doesn't, since uncounted figures hold nothing up. If that reply comes only after the close has ended, its names are first listed by a `refresh`.
 
 ## Rules that must always hold
 1. Every spread adds up to its source amount, to the cent.
@@ -22,6 +16,13 @@
 10. A book that knows its month is never read or changed as another's.
 
 ## Other rules
+- Next month's correction of an estimate goes into the old month. Its statement is restated, and nothing is carried into the next.
+- A cutoff is a length of time for each system, counted from the start of each run of `close`.
+- A cutoff goes by when the reply arrives, so each system gets a last call. That's timed from its previous reply to arrive a second before the cutoff, or made at once if a request ran past that time and over a second is left. A figure that's ready only after that call may count as late. So does one whose request is still hanging at the cutoff, since no second one is sent beside it.
+- If a department has a cost and all of its usage figures are zero, its spread isn't guessed. The month stays open, or opens again, until a usage figure is corrected.
+- A second `close` takes each answer as a correction of its own, so that no branch waits. If two systems' changes cancel out in a total, it still loses its approval. Running `refresh` first avoids that.
+- A month that has begun keeps each figure's system, even if the plan moves the figure or renames the system. What the new system sends is uncounted. If the old one has left the plan, its figures are neither asked for nor estimated, and `refresh` says so.
+- A system is reached by one HTTP request for JSON, with no sign-in.
 - A month is closed when it has every declared figure, or its estimate, and every total. That doesn't need approvals, and a total can be approved while it's marked.
 - A figure that misses its cutoff and has no estimate keeps the month open. Nothing counts as zero for being missing.
 - Odd cents go to the shares with the largest remainders, and in a tie to the one declared first. An expense may be negative, and usage may not.
@@ -32,7 +33,7 @@
 - A figure entered by hand can only be replaced by hand. `refresh` says when a system disagrees with one.
 - A system can change a figure, but can't take one back by leaving it out.
 - A closed month isn't gathered again, except by `refresh`.
-- A `close` of an open month waits for each system's first reply, error or cutoff, even once it has every figure. It doesn't wait for a system whose figures were all entered by hand.
+- A `close` of an open month waits for each system's first reply, error or cutoff, even once it has every figure. It doesn't wait for a system that has no figures in the month, or whose figures were all entered by hand.
 - Only one `close` or `refresh` of a month runs at a time. The other commands can run beside it.
 - A month keeps the figures and spreads that the plan had when it began. Addresses, cutoffs, ignored names and estimates come from the present plan. To begin a month afresh, move its folder out of books/. A `close` or `refresh` that's under way then fails, and saves nothing in the new month. Books from before there were ids are told apart only by their figures and spreads.
 - An older book learns its month from any change to its figures, approvals or uncounted names. A command that changes none of those leaves it as it was.

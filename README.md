@@ -54,10 +54,13 @@ Proved, for every firm and every run of corrections:
 - No total is out of date. It's there as soon as its expenses and shares are, and it's their sum. A department is spread as soon as it has its total and its own usage figures, unless it has a cost and they're all zero. If its costs and usage stay the same, so does its spread (src/ledger.stet).
 - A month is closed exactly when it has every figure, or its estimate, and no department has a cost that nobody used. Its product lines then cost exactly the sum of the plan's expenses (src/ledger.stet). The list of what holds a month up is empty only then (src/statement.stet).
 - A department's or a product line's total is marked if and only if it rests on an estimate, however many steps away (src/ledger.stet).
+- A new approval in the journal is marked if and only if its total rests on an estimate, and a withdrawal if and only if it did just before (src/journal.stet). Printing the mark is only tested.
 - A correction withdraws approval from exactly those totals whose amounts it changes, and an approval is always for the total's present amount (src/month.stet).
-- A correction takes the figures that it's given and changes no others, except that a system never overrules a person, and an estimate only fills a gap. It's refused only if the expenses would be too large to add up, and then changes nothing (src/month.stet).
+- A correction takes the figures that it's given and changes no others, except that a system never overrules a person, and an estimate only fills a gap. It's refused only if the expenses would be too large to add up, and then changes no figure or approval (src/month.stet).
 - `close` takes a system's estimates from the plan only on being told that its cutoff has come. They're all of the ones that the plan approves for its figures, with the plan's values and approvers. No other command takes any from the plan (src/gather.stet, src/plan.stet, src/main.stet).
 - A system's reply gives only its own figures, and can't pass for a person's or an estimate (src/systems.stet).
+- A readable reply's uncounted names are exactly those that aren't null, aren't ignored and aren't the month's from that system (src/systems.stet). Noting them replaces that system's list, and changes no other list, total or approval (src/month.stet). That each reply's names are noted, saved and printed is only tested.
+- A book that knows its month is never read as another's, for a statement, for the journal or to start gathering (src/books.stet). That a change makes the same check, and that a book learns its month, are only tested.
 
 The proofs are about calls that return. They don't rule out a panic.
 
@@ -67,6 +70,7 @@ Only tested:
 - Reading plans, replies and command lines, and which plans are accepted or refused.
 - That a month begins with its plan's layout, and that each command hands the figures or estimates that it got to a correction, and saves the result in the book that it started with.
 - Which share gets an odd cent, the journal's postings and withdrawals, and the printed totals, marks, approvals and list of estimates. These are compared with a slow model, on generated firms (src/model.tests). The rest of the printed text is tested on the example.
+- The list of uncounted figures, after generated runs of `close` and `refresh`, and that all else equals a month that was never sent them (src/uncounted.tests).
 - That the largest amounts don't overflow, and that a saved month reads back, including one from the first version.
 - Timing: that a cutoff comes when it should, that figures are taken as they arrive, and that one which was ready in good time isn't estimated. Cutoffs, polls, reply times, timeouts and arrivals are generated (src/cutoffs.tests).
 - Running `close` again, beginning a month afresh, and surviving crashes and simultaneous commands (src/main.tests).
