@@ -146,17 +146,18 @@ fn check_rounds(rounds: [Round]) {
       expect outcome.exit_code == plain.exit_code
       named = outcome.stderr.lines().filter_map(line => line.strip_prefix("sent but not counted: "))
       expect named.join("\n") == listed.join("\n")
+      expect journal_entries("books") == journal_entries("plain")
       is_closed = not statement.contains("NOT CLOSED")
     }
-
-    expect journal_lines("books") == journal_lines("plain")
   })
 }
 
-// Leaves out each entry's time.
-fn journal_lines(books: Str) -> Text {
+// Leaves out the entries' times and order, since replies that tie may be posted in either order.
+fn journal_entries(books: Str) -> List<Text> {
   journal = run_command("journal 2027-01 --books {books}").stdout
-  journal.lines().filter(line => not line.ends_with("Z")).join("\n")
+  journal.split_text("\n\n")
+    .filter_map(entry => entry.trim().cut('\n').1.map(lines => Text(lines)))
+    .sorted()
 }
 
 type LaterRounds = List<Round> where it.size <= 4
