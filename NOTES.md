@@ -1,7 +1,7 @@
 # Notes
 
 ## Open questions
-- **Should `close` wait for a system that the month needs nothing from, just to hear what else it sends?** It doesn't, since uncounted figures hold nothing up. If that reply comes only after the close has ended, its names are first listed by a `refresh`.
+None.
 
 ## Rules that must always hold
 1. Every spread adds up to its source amount, to the cent.
@@ -11,12 +11,15 @@
 5. A correction redoes only the postings that it affects, and leaves none out of date.
 6. An estimate is used only if it was approved and its figure missed the cutoff. It never replaces a real figure.
 7. A crash, or two people working at once, never loses a figure or an approval that was accepted.
-8. Every figure in a system's latest readable reply is one that the month takes from it, or was ignored by the plan when it came, or is listed on the statement.
+8. Every figure in a system's latest readable reply is one that the month takes from it, or was ignored by the plan when it came, or is listed on the month's current statement.
 9. An approval or a withdrawal is marked exactly when the total that it names rested on an estimate.
 10. A book that knows its month is never read or changed as another's.
+11. Every cent is reported once. For each product line, what the issued statements reported, plus the adjustments now due, equals the sum of its present totals in those months, even after a crash or with two people working at once.
+12. An issued statement never changes.
+13. A month is issued only if it's the first or the next, it's closed, and each of its product lines and each adjustment's line is approved.
 
 ## Other rules
-- Next month's correction of an estimate goes into the old month. Its statement is restated, and nothing is carried into the next.
+- Next month's correction of an estimate goes into the old month. If that month isn't issued, its statement is restated and nothing is carried. If it is, the difference is an adjustment on the next month's statement.
 - A cutoff is a length of time for each system, counted from the start of each run of `close`.
 - A cutoff goes by when the reply arrives, so each system gets a last call. That's timed from its previous reply to arrive a second before the cutoff, or made at once if a request ran past that time and over a second is left. A figure that's ready only after that call may count as late. So does one whose request is still hanging at the cutoff, since no second one is sent beside it.
 - If a department has a cost and all of its usage figures are zero, its spread isn't guessed. The month stays open, or opens again, until a usage figure is corrected.
@@ -33,7 +36,7 @@
 - A figure entered by hand can only be replaced by hand. `refresh` says when a system disagrees with one.
 - A system can change a figure, but can't take one back by leaving it out.
 - A closed month isn't gathered again, except by `refresh`.
-- A `close` of an open month waits for each system's first reply, error or cutoff, even once it has every figure. It doesn't wait for a system that has no figures in the month, or whose figures were all entered by hand.
+- A `close` of an open month waits for each system's first reply, error or cutoff, even once it has every figure. It doesn't wait for a system that has no figures in the month, or whose figures were all entered by hand. If such a reply comes after the close has ended, its uncounted names are first listed by a `refresh`.
 - Only one `close` or `refresh` of a month runs at a time. The other commands can run beside it.
 - A month keeps the figures and spreads that the plan had when it began. Addresses, cutoffs, ignored names and estimates come from the present plan. To begin a month afresh, move its folder out of books/. A `close` or `refresh` that's under way then fails, and saves nothing in the new month. Books from before there were ids are told apart only by their figures and spreads.
 - An older book learns its month from any change to its figures, approvals or uncounted names. A command that changes none of those leaves it as it was.
@@ -41,3 +44,8 @@
 - A whole correction is refused if a month's expenses and credits together wouldn't fit in a signed 64-bit count of cents. During `close`, that reply's figures then count as missing until the reply changes or `close` is run again. The uncounted names in a refused reply are still kept.
 - Uncounted names are sorted as they were sent, before any quoting. A system that leaves the plan keeps its last ones.
 - A reply of over 16 MB is refused, and a redirect isn't followed.
+- `close` of an issued month needs no plan, and exits 0 even if a correction has opened the month again. It still names the month's present uncounted figures on standard error.
+- A month can be issued while a `close` or `refresh` of it is under way. What that run saves afterwards is a late correction, and the `close` prints the issued statement.
+- A refused `issue` names every missing figure and approval at once.
+- A book that can't be read is in the way of `issue` and the next month's statement only if it was issued, or an `issue` of it was cut short. So an office that never issues isn't stopped by another month's damaged book.
+- Adjustments and the amounts to report have no limit on their size.
