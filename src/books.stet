@@ -1,16 +1,26 @@
-// Keeps each month in a file, BOOKS/YYYY-MM/book.json. All changes go through `Shelf.change`.
+// Keeps each month in a file, BOOKS/YYYY-MM/book.json. All changes go through `Shelf.change`,
+// except for the one that issues the month.
 import error
 import io
 import json { Json }
 import time { YearMonth }
 import uuid
+import ./issuing { Issue, Refusal }
 import ./journal { Change, Entry }
 import ./layout { Layout }
 import ./month { Month }
+import ./readings { Person }
 
 // The id tells a book from one that was begun afresh in its place. Older books have an empty one.
 // An older book has no period either, and is taken as its folder's until it's next changed.
-pub data Book { id: Text = "", period: YearMonth? = none, month: Month, journal: List<Entry> }
+pub data Book {
+  id: Text = "",
+  period: YearMonth? = none,
+  month: Month,
+  journal: List<Entry>,
+  issue: Issue? = none,
+}
+
 Book is Json { is_saved = true }
 
 // Which book a run gathers figures for. Figures go by their places in a layout, so it counts too.
@@ -57,6 +67,12 @@ pub fn Shelf.read(self) -> Book {
   @decode(io.read(@file()) catch io.Error { reason: :missing, .. } { fail @not_begun() })
 }
 
+// Returns none if the month has no book, or one that isn't issued.
+pub fn Shelf.read_issued(self) -> Book? {
+  book = @decode(io.read(@file()) catch io.Error { reason: :missing, .. } { return none })
+  if book.issue is none { none } else { book }
+}
+
 // Saves a change together with its journal entry, or neither. Runs take turns, and each starts from
 // what the last one saved.
 pub fn Shelf.change<E>(self, apply: pure fn(edit Month) fails E) -> Saved {
@@ -82,6 +98,26 @@ pub fn Shelf.change<E>(self, apply: pure fn(edit Month) fails E) -> Saved {
   }
 
   saved else panic("an update that succeeds has run its closure")
+}
+
+// Makes the statement final, and returns what that added to the journal.
+pub fn Shelf.issue(self, by: Person) -> List<Change> {
+  changes: List<Change> = [:issued(@period, by)]
+  io.update(@file(), contents => {
+    var book = @decode(contents else fail @not_begun())
+    if book.issue is some(issue) {
+      fail Refusal { period: @period, reasons: ["{issue.by} has issued it already"] }
+    }
+
+    book.period = @period
+    book.issue = issuing.prepare(@period, book.month, by)
+    book.journal.push(Entry { at: Clock.now(), changes })
+    json.encode(book).into_bytes()
+  }) catch io.Error { reason: :missing, .. } {
+    fail @not_begun()
+  }
+
+  changes
 }
 
 // Reading tests the claims of Month, Ledger and Account, so sums that don't add up are refused.

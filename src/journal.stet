@@ -1,5 +1,6 @@
 // The audit trail of a month. Entries are only added: a posting is redone by reversing it and
 // posting the new amount.
+import time { YearMonth }
 import ./account { Money }
 import ./layout { Name }
 import ./ledger { Ledger, marks_follow_estimates, rests_on_estimate }
@@ -14,6 +15,7 @@ pub type Change =
   | posted(Posting)
   | withdrawn(total: Name, approval: Signed)
   | approved(total: Name, approval: Signed)
+  | issued(period: YearMonth, by: Person)
 
 // An approval, with the mark that its total had at the time. Older entries have no marks.
 pub data Signed { by: Person, amount: Money, is_estimated: Bool = false }
@@ -120,6 +122,7 @@ pub fn Change.line(self) -> Text {
     :posted(posting) => "post {posting.amount} from {posting.from} to {posting.to}"
     :withdrawn(total, approval) => "withdraw approval of {total} at {approval.describe()}"
     :approved(total, approval) => "approve {total} at {approval.describe()}"
+    :issued(period, by) => "issue {period} ({by})"
   }
 }
 

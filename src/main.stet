@@ -18,7 +18,14 @@ import ./readings { Person }
 import ./statement
 
 // Nothing writes to the books without taking its turn, and only a close draws on the estimates.
-claim never uses files except [files.read, Shelf.begin, Shelf.change, Shelf.lock_for_gathering]
+claim never uses files except [
+  files.read,
+  Shelf.begin,
+  Shelf.change,
+  Shelf.issue,
+  Shelf.lock_for_gathering,
+]
+
 claim never uses plan.Plan.estimates except [gather.post_arrivals]
 
 // Works out what each product line cost in a month, such as 2027-01.
@@ -30,14 +37,19 @@ data Options {
 
 type Command =
   | close(month: YearMonth)  // gather the figures, spread the costs and print the statement
-  | statement(month: YearMonth)  // print the statement as it stands
+  | statement(month: YearMonth, View)  // print the statement, as it was issued if it has been
   | approve(month: YearMonth, totals: Pairs, Signature)  // approve totals, given as NAME=AMOUNT
   | refresh(month: YearMonth)  // ask the systems again, for late figures and corrections
   | correct(month: YearMonth, figures: Pairs, Signature)  // enter figures, given as NAME=NUMBER
+  | issue(month: YearMonth, Signature)  // make the statement final
   | journal(month: YearMonth)  // print every figure, posting and approval so far
 
 type Pairs = List<Text> where it.size > 0
 data Signature { by: Person }
+
+data View {
+  current: Bool,  // print the month as it now stands
+}
 
 Options is cli.Cli { books as "--books FOLDER", command as "COMMAND" }
 Signature is cli.Cli { by as "--by PERSON" }
@@ -55,8 +67,15 @@ fn load_config() -> Config {
 }
 
 fn close(shelf: Shelf) -> u8 {
-  month = gather.close(shelf, load_config())
+  month = shelf.read_issued()?.month else gather.close(shelf, load_config())
   gather.tell_uncounted(month)
+
+  // Someone may have issued the month while it was being gathered.
+  if shelf.read_issued()?.issue is some(issue) {
+    io.write_stdout(issue.statement)
+    return 0
+  }
+
   io.write_stdout(statement.render(shelf.period, month))
   exit_code(month)
 }
@@ -85,8 +104,10 @@ fn approve(shelf: Shelf, totals: [Text], by: Person) {
   io.write_stdout(journal.describe(saved.changes))
 }
 
-fn print_statement(shelf: Shelf) {
-  io.write_stdout(statement.render(shelf.period, shelf.read().month))
+fn statement_text(shelf: Shelf, view: View) -> Text {
+  book = shelf.read()
+  if not view.current and book.issue is some(issue) { return issue.statement }
+  statement.render(shelf.period, book.month)
 }
 
 fn exit_code(month: Month) -> u8 {
@@ -96,10 +117,12 @@ fn exit_code(month: Month) -> u8 {
 fn run(options: Options) -> u8 {
   match options.command {
     :close(period) => return close(options.shelf(period))
-    :statement(period) => print_statement(options.shelf(period))
+    :statement(period, view) => io.write_stdout(statement_text(options.shelf(period), view))
     :approve(period, totals, signed) => approve(options.shelf(period), totals, signed.by)
     :refresh(period) => return refresh(options.shelf(period))
     :correct(period, figures, signed) => return correct(options.shelf(period), figures, signed.by)
+    :issue(period, signed) =>
+      io.write_stdout(journal.describe(options.shelf(period).issue(signed.by)))
     :journal(period) => io.write_stdout(journal.render(options.shelf(period).read().journal))
   }
 

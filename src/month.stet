@@ -1,7 +1,7 @@
 // One month's ledger, the approvals of its totals, and the names of figures that it doesn't count.
 // Figures only change through `record`.
 import json { Json }
-import ./account { Money }
+import ./account { Cost, Money }
 import ./layout { Layout, Name }
 import ./ledger { Ledger }
 import ./readings { Origin, Person, Reading, as_cost }
@@ -47,6 +47,19 @@ pub fn Month.new(take layout: Layout) -> Month {
   claim result.approvals.all(approval => approval is none)
 
   Month { approvals: List.filled(layout.centers.size, none), ledger: Ledger(layout) }
+}
+
+pub data Line { name: Name, total: Cost?, is_approved: Bool }
+
+pub fn Month.product_lines(self) -> List<Line> {
+  var lines = List<Line>()
+  for at, center in @ledger.layout.centers {
+    if not center.is_product_line() { continue }
+    total = @ledger.accounts[at].total
+    lines.push(Line { name: center.name, total, is_approved: @approvals[at] is not none })
+  }
+
+  lines
 }
 
 // An estimate only fills a gap. A system can't undo a person's correction, since it may well go on

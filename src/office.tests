@@ -21,7 +21,7 @@ with Peers = Systems {}
 
 const works_figures = `"vans": 500.00, "area-pumps": 1, "area-valves": 2`
 
-fn plan_text() -> Text {
+pub fn plan_text() -> Text {
   text = """
     \{
       'poll_seconds': 1,
@@ -52,19 +52,19 @@ fn estimate(value: Int) -> Text {
   "\"estimate\": \{\"value\": {value}, \"approved_by\": \"Ruth\"\}"
 }
 
-fn at_the_office(scene: fn()) {
+pub fn at_the_office(scene: fn()) {
   plan = plan_text()
   scenarios.run(main.main, autostart: false, files: [("plan.json", plan)], scene)
 }
 
 // What a command prints, which has to succeed.
-fn printed(command: Str) -> Text {
+pub fn printed(command: Str) -> Text {
   outcome = run_command(command)
   expect outcome.exit_code == 0
   outcome.stdout
 }
 
-fn refusal(message: Str) -> CommandResult {
+pub fn refusal(message: Str) -> CommandResult {
   CommandResult { exit_code: 2, stderr: "costclose: {message}\n" }
 }
 
@@ -183,6 +183,7 @@ const february_commands: List<Text> = [
   "approve 2027-02 pumps=300.00 --by Ruth",
   "refresh 2027-02",
   "correct 2027-02 gas=930.00 --by Tom",
+  "issue 2027-02 --by Ruth",
   "journal 2027-02",
 ]
 

@@ -6,15 +6,23 @@ import ./account { Cost, add_up, all_known }
 import ./layout { Name }
 import ./ledger { Ledger }
 import ./month { Month }
-import ./readings { as_cost }
+import ./readings { Person, as_cost }
 
 type Row = List<Text>
 
 pub fn render(period: YearMonth, month: Month) -> Text {
+  title(period, if month.ledger.is_closed() { "closed" } else { "NOT CLOSED" }) + body(month)
+}
+
+pub fn render_issued(period: YearMonth, month: Month, by: Person) -> Text {
+  title(period, "issued by {by}") + body(month)
+}
+
+fn title(period: YearMonth, status: Str) -> Text { "Cost statement for {period}: {status}\n" }
+
+fn body(month: Month) -> Text {
   ledger = month.ledger
-  var text =
-    "Cost statement for {period}: {if ledger.is_closed() { "closed" } else { "NOT CLOSED" }}\n"
-  text += unicode.format_table(total_rows(month), [:left, :right])
+  var text = unicode.format_table(total_rows(month), [:left, :right])
 
   estimates = estimate_rows(ledger)
   if estimates.is_empty() {
