@@ -5,6 +5,7 @@ import io
 import json { Json }
 import time { YearMonth }
 import uuid
+import ./adjustments { IssuedMonth }
 import ./issuing { Issue, Refusal }
 import ./journal { Change, Entry }
 import ./layout { Layout }
@@ -67,15 +68,10 @@ pub fn Shelf.read(self) -> Book {
   @decode(io.read(@file()) catch io.Error { reason: :missing, .. } { fail @not_begun() })
 }
 
-// Returns none if the month has no book, or one that isn't issued.
-pub fn Shelf.read_issued(self) -> Book? {
-  book = @decode(io.read(@file()) catch io.Error { reason: :missing, .. } { return none })
-  if book.issue is none { none } else { book }
-}
-
 // Saves a change together with its journal entry, or neither. Runs take turns, and each starts from
 // what the last one saved.
 pub fn Shelf.change<E>(self, apply: pure fn(edit Month) fails E) -> Saved {
+  _turn = @lock_books(shared: true)
   var saved: Saved? = none
   io.update(@file(), contents => {
     var book = @decode(contents else fail @not_begun())
@@ -100,26 +96,6 @@ pub fn Shelf.change<E>(self, apply: pure fn(edit Month) fails E) -> Saved {
   saved else panic("an update that succeeds has run its closure")
 }
 
-// Makes the statement final, and returns what that added to the journal.
-pub fn Shelf.issue(self, by: Person) -> List<Change> {
-  changes: List<Change> = [:issued(@period, by)]
-  io.update(@file(), contents => {
-    var book = @decode(contents else fail @not_begun())
-    if book.issue is some(issue) {
-      fail Refusal { period: @period, reasons: ["{issue.by} has issued it already"] }
-    }
-
-    book.period = @period
-    book.issue = issuing.prepare(@period, book.month, by)
-    book.journal.push(Entry { at: Clock.now(), changes })
-    json.encode(book).into_bytes()
-  }) catch io.Error { reason: :missing, .. } {
-    fail @not_begun()
-  }
-
-  changes
-}
-
 // Reading tests the claims of Month, Ledger and Account, so sums that don't add up are refused.
 fn Shelf.decode(self, contents: [u8]) -> Book {
   book = json.decode_saved<Book>(contents) catch e {
@@ -139,4 +115,104 @@ fn Shelf.decode(self, contents: [u8]) -> Book {
 
 fn Shelf.not_begun(self) -> error.Error {
   error.other("there's no book for {@period}, so run close first")
+}
+
+// ## Issuing
+// An issue is one save, of its own month's book. So it can't be left half done, and moving that
+// book away undoes it.
+
+// Makes the statement final, and returns what that added to the journal.
+pub fn Shelf.issue(self, by: Person) -> List<Change> {
+  _turn = @lock_books(shared: false)
+  earlier = @issued_months()
+  was = @read()
+  if was.issue is some(issue) {
+    fail Refusal { period: @period, reasons: ["{issue.by} has issued it already"] }
+  }
+
+  issue = issuing.prepare(@period, was.month, earlier, by)
+  changes = journal.issue_changes(@period, issue)
+
+  io.save(@marker(), "")
+  io.update(@file(), contents => {
+    var book = @decode(contents else fail @not_begun())
+    if book != was {
+      fail error.other("the book for {@period} was replaced as it was being issued")
+    }
+
+    book.period = @period
+    book.issue = issue
+    book.journal.push(Entry { at: Clock.now(), changes })
+    json.encode(book).into_bytes()
+  })
+
+  changes
+}
+
+// An issue depends on several books, so none may change until it's saved. Other runs share the
+// lock.
+pub fn Shelf.lock_books(self, shared: Bool) -> io.Lock {
+  io.lock("{@books}/", shared: shared) catch io.Error { reason: :missing, .. } { fail @not_begun() }
+}
+
+// The issued months if this is the next month, and otherwise none of them.
+pub fn Shelf.months_to_adjust(self) -> List<IssuedMonth> {
+  previous = Shelf { books: @books, period: @period.plus_months(-1) else return [] }
+  if not previous.may_be_issued() { return [] }
+
+  for shelf in reverse @every_month() {
+    if shelf.period > previous.period and shelf.read_issued() is not none { return [] }
+  }
+
+  if previous.read_issued() is none { [] } else { @issued_months() }
+}
+
+// Oldest first. Fails if there's a gap, since what the missing month carried would be carried
+// again.
+fn Shelf.issued_months(self) -> List<IssuedMonth> {
+  var issued = List<IssuedMonth>()
+  for shelf in @every_month() {
+    book = shelf.read_issued() else continue
+    if issued.last()?.period.plus_months(1) is some(next) and next != shelf.period {
+      fail error.other("there's no issued book for {next}, though months on both sides are issued")
+    }
+
+    issue = book.issue else panic("an issued book has its issue")
+    issued.push(IssuedMonth {
+      period: shelf.period,
+      lines: book.month.product_lines(),
+      reported: issue.reported,
+    })
+  }
+
+  issued
+}
+
+// The shelves of all the months that have folders, oldest first.
+fn Shelf.every_month(self) -> List<Shelf> {
+  periods = io.list_names(@books).filter_map(name => YearMonth.parse(name))
+  periods.sorted().map(period => Shelf { books: @books, period })
+}
+
+// Returns none if the month has no book, or one that isn't issued.
+pub fn Shelf.read_issued(self) -> Book? {
+  if not @may_be_issued() { return none }
+
+  book = @decode(io.read(@file()) catch io.Error { reason: :missing, .. } { return none })
+  if book.issue is none { none } else { book }
+}
+
+// An empty file that's saved just before the month is issued. Only the book says whether it was.
+fn Shelf.marker(self) -> Path { "{@folder()}/.issuing" }
+
+// The part of a book that says whether it's issued, which is much quicker to read than the whole.
+data Cover { issue: json.RawJson? = none }
+Cover is Json
+
+// A book that can't be read may have been issued only if it has a marker. Without that, an office
+// that never issues would be stopped by another month's damaged book.
+fn Shelf.may_be_issued(self) -> Bool {
+  if io.exists(@marker()) { return true }
+  cover = json.decode<Cover>(io.read(@file())) catch _ { return false }
+  cover.issue is not none
 }

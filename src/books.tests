@@ -87,6 +87,12 @@ test "an approval that was saved with no mark gains none, though its withdrawal 
   expect history.ends_with("\nwithdraw approval of pumps at 11933.33 * (Ruth)\n")
 }
 
+test "a book that the first version saved isn't issued" {
+  io.make_folders(shelf().folder())
+  io.save(shelf().file(), first_book)
+  expect shelf().read().issue is none and shelf().issued_months().is_empty()
+}
+
 // ## A book's month
 
 type Small = Int where 1 <= it <= 2

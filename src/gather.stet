@@ -28,13 +28,14 @@ pub fn close(take shelf: Shelf, config: Config) -> Month {
   shelf.begin(config.layout)
   _turn = shelf.lock_for_gathering()
 
-  month = shelf.read().month
+  book = shelf.read()
+  month = book.month
   layout = month.ledger.layout
   if layout != config.layout {
     io.print_error("{shelf.period} keeps the figures and spreads that the plan had when it began")
   }
 
-  if month.ledger.is_closed() { return month }
+  if month.ledger.is_closed() or book.issue is not none { return month }
 
   with Events = queue.Queue<Event>.new(2 * config.systems.size) {
     posted = tasks.cancel_when(

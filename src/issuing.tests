@@ -19,14 +19,14 @@ Systems is Peers {
 
 with Peers = Systems {}
 
-fn approve_january() {
-  _ = printed("close 2027-01")
-  _ = printed("approve 2027-01 pumps=300.00 valves=600.00 repairs=500.00 --by Ruth")
+fn close_and_approve(period: Str) {
+  _ = printed("close {period}")
+  _ = printed("approve {period} pumps=300.00 valves=600.00 repairs=500.00 --by Ruth")
 }
 
-fn issue_january() {
-  approve_january()
-  expect printed("issue 2027-01 --by Ruth") == "issue 2027-01 (Ruth)\n"
+fn close_and_issue(period: Str) {
+  close_and_approve(period)
+  expect printed("issue {period} --by Ruth") == "issue {period} (Ruth)\n"
 }
 
 fn expect_refused(period: Str, reasons: Str) {
@@ -67,7 +67,7 @@ const january_as_issued = """
 
 test "an issued month is corrected like any other, but its statement stays as it was" {
   at_the_office(() => {
-    approve_january()
+    close_and_approve("2027-01")
     io.make_folders("unissued/2027-01")
     io.copy_file("books/2027-01/book.json", "unissued/2027-01/book.json")
     expect printed("issue 2027-01 --by Ruth") == "issue 2027-01 (Ruth)\n"
@@ -89,7 +89,7 @@ test "an issued month is corrected like any other, but its statement stays as it
 
 test "a close of an issued month gathers nothing, though a correction has opened it again" {
   at_the_office(() => {
-    issue_january()
+    close_and_issue("2027-01")
     expect run_command("correct 2027-01 area-pumps=0 area-valves=0 --by Tom").exit_code == 1
     if each(true, false) { io.remove("plan.json") }
 
@@ -114,6 +114,96 @@ test "a close that's still waiting when its month is issued prints the issued st
   })
 }
 
+// ## Adjustments
+
+// January is issued and then corrected. February has other estimates, and no repairs.
+fn correct_january_late() {
+  close_and_issue("2027-01")
+  _ = printed("correct 2027-01 gas=930.00 vans=480.00 --by Tom")
+  february = plan_text()
+    .replace(`"value": 900`, `"value": 1200`)
+    .replace(`"value": 500`, `"value": 450`)
+    .replace(`"to": "repairs"`, `"to": "valves"`)
+    .replace(`, "repairs"]`, "]")
+  write_file("plan.json", february)
+}
+
+fn close_and_approve_later(period: Str) {
+  _ = printed("close {period}")
+  _ = printed("approve {period} pumps=400.00 valves=1250.00 --by Ruth")
+}
+
+fn issue_february() -> Text {
+  close_and_approve_later("2027-02")
+  _ = printed("approve 2027-01 pumps=310.00 valves=620.00 repairs=480.00 --by Ruth")
+  printed("issue 2027-02 --by Ruth")
+}
+
+// The rows under a heading, with single spaces. It's empty if there's no such section.
+fn rows(text: Str, heading: Str) -> List<Text> {
+  rest = text.cut_text("\n{heading}\n").1 else return []
+  rest.cut_text("\n\n").0.lines().map(row => row.words().list().join(" "))
+}
+
+const adjusted = "Adjustments from issued months"
+
+test "late corrections are carried once, when their lines are approved again" {
+  at_the_office(() => {
+    correct_january_late()
+    close_and_approve_later("2027-02")
+    _ = printed("approve 2027-01 valves=620.00 --by Ruth")
+    expect_refused(
+      "2027-02",
+      "pumps for 2027-01 isn't approved; repairs for 2027-01 isn't approved",
+    )
+
+    before = printed("statement 2027-02")
+    expect rows(before, adjusted)
+      == ["pumps for 2027-01 10.00 *", "valves for 2027-01 20.00 *", "repairs for 2027-01 -20.00"]
+    expect rows(printed("close 2027-03"), adjusted).is_empty()
+
+    carried = issue_february()
+    expect carried == """
+      carry 10.00 * to pumps for 2027-01
+      carry 20.00 * to valves for 2027-01
+      carry -20.00 to repairs for 2027-01
+      issue 2027-02 (Ruth)
+
+      """
+    expect printed("journal 2027-02").ends_with(carried)
+    expect printed("statement 2027-02") == before.replace(": closed", ": issued by Ruth")
+    expect rows(printed("close 2027-03"), adjusted).is_empty()
+
+    io.rename("books/2027-02", "set-aside")
+    expect rows(printed("close 2027-02"), adjusted) == rows(before, adjusted)
+  })
+}
+
+test "a line needs no new approval if its total has come back to what was reported" {
+  at_the_office(() => {
+    correct_january_late()
+    _ = printed("correct 2027-01 gas=900.00 vans=500.00 --by Tom")
+    close_and_approve_later("2027-02")
+    expect printed("issue 2027-02 --by Ruth") == "issue 2027-02 (Ruth)\n"
+  })
+}
+
+test "an amount that was carried for a line isn't dropped if its book is swapped for one without it" {
+  at_the_office(() => {
+    correct_january_late()
+    _ = issue_february()
+    io.rename("books/2027-02", "february")
+    io.rename("books/2027-01", "january")
+    close_and_approve_later("2027-01")
+    _ = printed("issue 2027-01 --by Ruth")
+    io.rename("february", "books/2027-02")
+
+    expect run_command("close 2027-03").stderr.ends_with(
+      "costclose: repairs for 2027-01 has been reported, but that month's book has no such line\n"
+    )
+  })
+}
+
 // ## What's in the way
 
 test "a month is issued once, when each of its product lines is approved" {
@@ -125,7 +215,7 @@ test "a month is issued once, when each of its product lines is approved" {
     _ = printed("approve 2027-01 heating=900.00 valves=600.00 --by Ruth")
     expect_refused("2027-01", "pumps isn't approved; repairs isn't approved")
 
-    issue_january()
+    close_and_issue("2027-01")
     expect_refused("2027-01", "Ruth has issued it already")
   })
 }
@@ -137,5 +227,109 @@ test "an open month isn't issued, even if every product line is approved" {
     expect run_command("close 2027-01").exit_code == 1
     _ = printed("approve 2027-01 pumps=300.00 valves=600.00 repairs=500.00 --by Ruth")
     expect_refused("2027-01", "it isn't closed, as hours hasn't come from works")
+  })
+}
+
+test "the first month issued may be any, and after that only the next" {
+  at_the_office(() => {
+    for period in ["2026-11", "2027-02", "2028-01"] { close_and_approve(period) }
+    close_and_issue("2026-12")
+    for period in ["2026-11", "2027-02", "2028-01"] {
+      expect_refused(period, "the latest issued month is 2026-12, so the next is 2027-01")
+    }
+
+    close_and_issue("2027-01")
+    close_and_issue("2027-02")
+  })
+}
+
+test "the calendar's first and last months can be issued" {
+  at_the_office(() => {
+    close_and_issue("9999-12")
+    close_and_approve("0001-01")
+    expect_refused("0001-01", "no month comes after 9999-12")
+
+    io.rename("books/9999-12", "set-aside")
+    close_and_issue("0001-01")
+  })
+}
+
+// ## Missing books
+
+fn book_of(period: Str) -> Path { "books/{period}/book.json" }
+
+type Loss =
+  | folder_moved
+  | book_moved
+  | begun_afresh
+  | emptied
+  | wrong_sum
+  | wrong_month
+  | unreadable
+
+fn lose(period: Str, loss: Loss) {
+  book = book_of(period)
+  match loss {
+    :folder_moved => io.rename("books/{period}", "books/{period}.old")
+    :book_moved => io.rename(book, "set-aside")
+    :begun_afresh => {
+      io.rename(book, "set-aside")
+      _ = run_command("close {period}")
+    }
+    :emptied => io.save(book, "")
+    :wrong_sum => io.save(book, io.read_text(book).replace("600.00", "1.00"))
+    :wrong_month => io.save(book, io.read_text(book).replace(period, "2020-01"))
+    :unreadable => {
+      io.remove(book)
+      io.make_folders(book)
+    }
+  }
+}
+
+test "a lost book is in the way, unless it was moved away and is the oldest or the latest" {
+  (period, loss) = (each("2027-01", "2027-02", "2027-03"), each(Loss.all))
+  at_the_office(() => {
+    for issued in ["2027-01", "2027-02", "2027-03"] { close_and_issue(issued) }
+    close_and_approve("2027-04")
+    lose(period, loss)
+
+    if period == "2027-02" or loss is not :folder_moved | :book_moved | :begun_afresh {
+      april = read_file("books/2027-04/book.json")
+      for command in ["issue 2027-04 --by Ruth", "statement 2027-04", "close 2027-04"] {
+        outcome = run_command(command)
+        expect outcome.exit_code == 2 and outcome.stdout == "" and outcome.stderr.contains(period)
+      }
+
+      _ = printed("statement 2027-04 --current")
+      expect read_file("books/2027-04/book.json") == april
+    } else if period == "2027-03" {
+      expect_refused("2027-04", "the latest issued month is 2027-02, so the next is 2027-03")
+      close_and_issue("2027-03")
+    } else {
+      close_and_issue("2027-04")
+    }
+  })
+}
+
+test "a book that was never issued is in nobody's way" {
+  at_the_office(() => {
+    period = each("2026-12", "2027-03")
+    close_and_approve(period)
+    lose(period, each(Loss.all))
+    close_and_issue("2027-01")
+    close_and_issue("2027-02")
+  })
+}
+
+test "a book that's put back in a new folder is still issued" {
+  at_the_office(() => {
+    close_and_issue("2027-01")
+    io.rename("books/2027-01", "set-aside")
+    io.make_folders("books/2027-01")
+    io.rename("set-aside/book.json", book_of("2027-01"))
+
+    expect printed("close 2027-01") == january_as_issued
+    close_and_approve("2027-03")
+    expect_refused("2027-03", "the latest issued month is 2027-01, so the next is 2027-02")
   })
 }

@@ -2,6 +2,8 @@
 // posting the new amount.
 import time { YearMonth }
 import ./account { Money }
+import ./adjustments { Reported }
+import ./issuing { Issue }
 import ./layout { Name }
 import ./ledger { Ledger, marks_follow_estimates, rests_on_estimate }
 import ./month { Month }
@@ -15,6 +17,7 @@ pub type Change =
   | posted(Posting)
   | withdrawn(total: Name, approval: Signed)
   | approved(total: Name, approval: Signed)
+  | carried(Reported)
   | issued(period: YearMonth, by: Person)
 
 // An approval, with the mark that its total had at the time. Older entries have no marks.
@@ -28,6 +31,16 @@ pub fn changes(was: Month, now: Month) -> List<Change> {
   figure_changes(was.ledger, now.ledger)
     + posting_changes(was.ledger, now.ledger)
     + approval_changes(was, now)
+}
+
+pub fn issue_changes(period: YearMonth, issue: Issue) -> List<Change> {
+  var found = List<Change>()
+  for item in issue.reported {
+    if item.subject.period != period { found.push(:carried(item)) }
+  }
+
+  found.push(:issued(period, issue.by))
+  found
 }
 
 fn figure_changes(was: Ledger, now: Ledger) -> List<Change> {
@@ -122,11 +135,14 @@ pub fn Change.line(self) -> Text {
     :posted(posting) => "post {posting.amount} from {posting.from} to {posting.to}"
     :withdrawn(total, approval) => "withdraw approval of {total} at {approval.describe()}"
     :approved(total, approval) => "approve {total} at {approval.describe()}"
+    :carried(item) =>
+      "carry {item.amount.number()}{mark(item.amount.is_estimated)} to {item.subject.label()}"
     :issued(period, by) => "issue {period} ({by})"
   }
 }
 
-fn Signed.describe(self) -> Text {
-  mark = if @is_estimated { " *" } else { "" }
-  "{@amount}{mark} ({@by})"
+fn Signed.describe(self) -> Text { "{@amount}{mark(@is_estimated)} ({@by})" }
+
+fn mark(is_estimated: Bool) -> Str {
+  if is_estimated { " *" } else { "" }
 }

@@ -7,6 +7,7 @@ import client
 import io
 import settings
 import time { YearMonth }
+import ./adjustments
 import ./books { Saved, Shelf }
 import ./clerk
 import ./config { Config, PlanFile }
@@ -23,6 +24,7 @@ claim never uses files except [
   Shelf.begin,
   Shelf.change,
   Shelf.issue,
+  Shelf.lock_books,
   Shelf.lock_for_gathering,
 ]
 
@@ -69,15 +71,16 @@ fn load_config() -> Config {
 fn close(shelf: Shelf) -> u8 {
   month = shelf.read_issued()?.month else gather.close(shelf, load_config())
   gather.tell_uncounted(month)
+  (text, code) = closing_statement(shelf, month)
+  io.write_stdout(text)
+  code
+}
 
-  // Someone may have issued the month while it was being gathered.
-  if shelf.read_issued()?.issue is some(issue) {
-    io.write_stdout(issue.statement)
-    return 0
-  }
-
-  io.write_stdout(statement.render(shelf.period, month))
-  exit_code(month)
+// Someone may have issued the month while it was being gathered.
+fn closing_statement(shelf: Shelf, month: Month) -> (Text, u8) {
+  _turn = shelf.lock_books(shared: true)
+  if shelf.read_issued()?.issue is some(issue) { return (issue.statement, 0) }
+  (unissued_statement(shelf, month), exit_code(month))
 }
 
 fn report_correction(period: YearMonth, saved: Saved) {
@@ -105,9 +108,15 @@ fn approve(shelf: Shelf, totals: [Text], by: Person) {
 }
 
 fn statement_text(shelf: Shelf, view: View) -> Text {
+  if view.current { return statement.render(shelf.period, shelf.read().month) }
+
+  _turn = shelf.lock_books(shared: true)
   book = shelf.read()
-  if not view.current and book.issue is some(issue) { return issue.statement }
-  statement.render(shelf.period, book.month)
+  book.issue?.statement else unissued_statement(shelf, book.month)
+}
+
+fn unissued_statement(shelf: Shelf, month: Month) -> Text {
+  statement.render(shelf.period, month, adjustments.due(shelf.months_to_adjust()))
 }
 
 fn exit_code(month: Month) -> u8 {

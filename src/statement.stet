@@ -3,6 +3,7 @@ import json
 import time { YearMonth }
 import unicode
 import ./account { Cost, add_up, all_known }
+import ./adjustments { Adjustment, Amount, amount_of }
 import ./layout { Name }
 import ./ledger { Ledger }
 import ./month { Month }
@@ -10,19 +11,23 @@ import ./readings { Person, as_cost }
 
 type Row = List<Text>
 
-pub fn render(period: YearMonth, month: Month) -> Text {
-  title(period, if month.ledger.is_closed() { "closed" } else { "NOT CLOSED" }) + body(month)
+pub fn render(period: YearMonth, month: Month, due: [Adjustment] = []) -> Text {
+  title(period, if month.ledger.is_closed() { "closed" } else { "NOT CLOSED" }) + body(month, due)
 }
 
-pub fn render_issued(period: YearMonth, month: Month, by: Person) -> Text {
-  title(period, "issued by {by}") + body(month)
+pub fn render_issued(period: YearMonth, month: Month, due: [Adjustment], by: Person) -> Text {
+  title(period, "issued by {by}") + body(month, due)
 }
 
 fn title(period: YearMonth, status: Str) -> Text { "Cost statement for {period}: {status}\n" }
 
-fn body(month: Month) -> Text {
+fn body(month: Month, due: [Adjustment]) -> Text {
   ledger = month.ledger
   var text = unicode.format_table(total_rows(month), [:left, :right])
+  text += own_table(
+    "Adjustments from issued months",
+    due.map(adjustment => amount_row("  {adjustment.subject.label()}", adjustment.amount)),
+  )
 
   estimates = estimate_rows(ledger)
   if estimates.is_empty() {
@@ -63,6 +68,11 @@ fn section(title: Str, take rows: List<Row>) -> List<Row> {
   if rows.is_empty() { rows } else { heading + rows }
 }
 
+// A section that's aligned by itself.
+fn own_table(heading: Str, rows: [Row]) -> Text {
+  if rows.is_empty() { "" } else { "\n{heading}\n{unicode.format_table(rows, [:left, :right])}" }
+}
+
 // A center's total, and below it the postings that make it up.
 fn center_rows(month: Month, at: Size) -> List<Row> {
   layout = month.ledger.layout
@@ -94,9 +104,11 @@ fn reconciliation_rows(ledger: Ledger) -> List<Row> {
   [cost_row("  all product lines", charged), cost_row("  all expenses", spent)]
 }
 
-fn cost_row(take label: Text, cost: Cost?) -> Row {
-  known = cost else return [label, "waiting"]
-  [label, known.amount.text(), if known.is_estimated { "*" } else { "" }]
+fn cost_row(take label: Text, cost: Cost?) -> Row { amount_row(label, cost.map(amount_of)) }
+
+fn amount_row(take label: Text, amount: Amount?) -> Row {
+  known = amount else return [label, "waiting"]
+  [label, known.number(), if known.is_estimated { "*" } else { "" }]
 }
 
 fn estimate_rows(ledger: Ledger) -> List<Row> {
