@@ -3,7 +3,7 @@ import system { unquoted_line }
 import time { YearMonth }
 import ./account { Cost }
 import ./layout { Name }
-import ./month { Line }
+import ./month { Estimated, Line }
 
 // This is wider than Money, which can't hold every difference between two totals.
 pub data Amount { cents: i128, is_estimated: Bool = false }
@@ -25,8 +25,14 @@ pub fn Subject.label(self) -> Text { "{@line} for {@period}" }
 // A total or an adjustment, as an issued statement gave it.
 pub data Reported { subject: Subject, amount: Amount }
 
-// An issued month's product lines as they now stand, and all that its statement reported.
-pub data IssuedMonth { period: YearMonth, lines: List<Line>, reported: List<Reported> }
+// An issued month's product lines and estimates as they now stand, and all that its statement
+// reported.
+pub data IssuedMonth {
+  period: YearMonth,
+  lines: List<Line>,
+  estimates: List<Estimated>,
+  reported: List<Reported>,
+}
 
 // The amount is none while its line is waiting for a total.
 pub data Adjustment { subject: Subject, amount: Amount?, is_approved: Bool }
@@ -72,4 +78,22 @@ fn cents_by_subject(months: [IssuedMonth]) -> Map<Subject, i128> {
   }
 
   cents
+}
+
+// Each product line's own total plus its adjustments. Names that only the adjustments have follow.
+pub fn to_report(lines: [Line], adjustments: [Adjustment]) -> Map<Name, Amount?> {
+  var amounts = Map<Name, Amount?>()
+  for line in lines { amounts[line.name] = line.total.map(amount_of) }
+  for adjustment in adjustments {
+    edit amount = amounts.get_or_insert(adjustment.subject.line, Amount { cents: 0 })
+    amount = add(amount, adjustment.amount)
+  }
+
+  amounts
+}
+
+// A sum is waiting if either part is, and otherwise marked if either is.
+pub fn add(first: Amount?, second: Amount?) -> Amount? {
+  (a, b) = (try first, try second)
+  Amount { cents: a.cents + b.cents, is_estimated: a.is_estimated or b.is_estimated }
 }

@@ -181,6 +181,7 @@ fn Shelf.issued_months(self) -> List<IssuedMonth> {
     issued.push(IssuedMonth {
       period: shelf.period,
       lines: book.month.product_lines(),
+      estimates: book.month.estimates(),
       reported: issue.reported,
     })
   }

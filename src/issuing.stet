@@ -40,7 +40,7 @@ pub fn prepare(period: YearMonth, month: Month, earlier: [IssuedMonth], by: Pers
 
   Issue {
     by,
-    statement: statement.render_issued(period, month, due, by),
+    statement: statement.render_issued(period, month, earlier, by),
     reported: carried + totals,
   }
 }

@@ -146,6 +146,7 @@ fn rows(text: Str, heading: Str) -> List<Text> {
 }
 
 const adjusted = "Adjustments from issued months"
+const owed = "Estimates still owed from issued months"
 
 test "late corrections are carried once, when their lines are approved again" {
   at_the_office(() => {
@@ -176,6 +177,134 @@ test "late corrections are carried once, when their lines are approved again" {
 
     io.rename("books/2027-02", "set-aside")
     expect rows(printed("close 2027-02"), adjusted) == rows(before, adjusted)
+  })
+}
+
+test "the next month's statement has the adjustments, what to report and the estimates owed" {
+  at_the_office(() => {
+    correct_january_late()
+    closed = printed("close 2027-02")
+    expect closed == """
+      Cost statement for 2027-02: closed
+
+      Product lines
+        pumps               400.00  *  not approved
+          heating           400.00  *
+        valves             1250.00  *  not approved
+          vans              450.00  *
+          heating           800.00  *
+
+      Departments
+        heating            1200.00  *  not approved
+          gas              1200.00  *
+
+      Reconciliation
+        all product lines  1650.00  *
+        all expenses       1650.00  *
+
+      Adjustments from issued months
+        pumps for 2027-01     10.00  *
+        valves for 2027-01    20.00  *
+        repairs for 2027-01  -20.00
+
+      To report
+        pumps               410.00  *
+        valves             1270.00  *
+        repairs             -20.00
+        all product lines  1660.00  *
+
+      Estimates still owed from issued months
+        area-pumps for 2027-01   1  due from works  approved by Ruth
+        area-valves for 2027-01  2  due from works  approved by Ruth
+
+      Estimates to correct next month (* marks what rests on one)
+        gas          1200.00  due from utility  approved by Ruth
+        vans          450.00  due from works    approved by Ruth
+        area-pumps         1  due from works    approved by Ruth
+        area-valves        2  due from works    approved by Ruth
+
+      """
+    expect printed("statement 2027-02") == closed
+
+    (totals, _) = closed.cut_text("\n{adjusted}")
+    (_, some(estimates)) = closed.cut_text("\nEstimates to correct") else panic("they're listed")
+    expect printed("statement 2027-02 --current") == "{totals}\nEstimates to correct{estimates}"
+  })
+}
+
+test "differences that come after an issue fall to the month after" {
+  at_the_office(() => {
+    correct_january_late()
+    _ = issue_february()
+    february = printed("statement 2027-02")
+    march = printed("close 2027-03")
+    expect not march.contains(adjusted) and not march.contains("To report")
+    expect rows(march, owed) == [
+      "area-pumps for 2027-01 1 due from works approved by Ruth",
+      "area-valves for 2027-01 2 due from works approved by Ruth",
+      "gas for 2027-02 1200.00 due from utility approved by Ruth",
+      "vans for 2027-02 450.00 due from works approved by Ruth",
+      "area-pumps for 2027-02 1 due from works approved by Ruth",
+      "area-valves for 2027-02 2 due from works approved by Ruth",
+    ]
+
+    _ = printed("correct 2027-01 gas=900.00 area-pumps=1 area-valves=2 --by Tom")
+    _ = printed("correct 2027-02 vans=455.00 --by Tom")
+    corrected = printed("statement 2027-03")
+    expect rows(corrected, adjusted)
+      == ["pumps for 2027-01 -10.00", "valves for 2027-01 -20.00", "valves for 2027-02 5.00 *"]
+    expect rows(corrected, "To report")
+      == ["pumps 390.00 *", "valves 1235.00 *", "all product lines 1625.00 *"]
+    expect printed("statement 2027-01") == january_as_issued
+    expect printed("statement 2027-02") == february
+    expect rows(printed("statement 2027-02 --current"), "Product lines")
+      .has("valves 1255.00 * not approved")
+
+    expect run_command("correct 2027-01 area-pumps=0 area-valves=0 --by Tom").exit_code == 1
+    waiting = printed("close 2027-03")
+    expect rows(waiting, adjusted)
+      == ["pumps for 2027-01 waiting", "valves for 2027-01 waiting", "valves for 2027-02 5.00 *"]
+    expect rows(waiting, "To report")
+      == ["pumps waiting", "valves waiting", "all product lines waiting"]
+
+    close_and_approve_later("2027-03")
+    _ = printed("approve 2027-02 valves=1255.00 --by Ruth")
+    expect_refused("2027-03", "pumps for 2027-01 isn't approved; valves for 2027-01 isn't approved")
+
+    _ = printed("correct 2027-01 area-pumps=1 area-valves=2 --by Tom")
+    _ = printed("approve 2027-01 pumps=300.00 valves=600.00 --by Ruth")
+    _ = printed("issue 2027-03 --by Ruth")
+    io.rename("books/2027-02", "february")
+
+    // The close fails, but what it gathered is saved.
+    gap = "there's no issued book for 2027-02, though months on both sides are issued"
+    expect run_command("close 2027-04").exit_code == 2
+    expect run_command("statement 2027-04") == refusal(gap)
+
+    io.rename("books/2027-01", "january")
+    april = printed("statement 2027-04")
+    expect april.starts_with("Cost statement for 2027-04: closed\n")
+      and not april.contains(adjusted)
+  })
+}
+
+test "an adjustment can be larger than any total" {
+  at_the_office(() => {
+    most = "92233720368547758.07"
+    for period in ["2027-01", "2027-02"] {
+      _ = printed("close {period}")
+      _ = printed("correct {period} gas=0 vans={most} --by Tom")
+      _ = printed("approve {period} pumps=0 valves=0 repairs={most} --by Ruth")
+    }
+
+    _ = printed("issue 2027-01 --by Ruth")
+    _ = printed("correct 2027-01 vans=-{most} --by Tom")
+    _ = printed("approve 2027-01 repairs=-{most} --by Ruth")
+    expect printed("issue 2027-02 --by Ruth")
+      .starts_with("carry -184467440737095516.14 to repairs for 2027-01\n")
+
+    _ = printed("correct 2027-01 vans={most} --by Tom")
+    expect rows(printed("close 2027-03"), "To report").has("repairs 184467440737096016.14 *")
   })
 }
 
@@ -315,7 +444,10 @@ test "a book that was never issued is in nobody's way" {
   at_the_office(() => {
     period = each("2026-12", "2027-03")
     close_and_approve(period)
+    others = ["2027-01", "2027-04"].map(other => printed("close {other}"))
     lose(period, each(Loss.all))
+    expect ["2027-01", "2027-04"].map(other => printed("statement {other}")) == others
+
     close_and_issue("2027-01")
     close_and_issue("2027-02")
   })

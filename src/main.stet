@@ -7,7 +7,6 @@ import client
 import io
 import settings
 import time { YearMonth }
-import ./adjustments
 import ./books { Saved, Shelf }
 import ./clerk
 import ./config { Config, PlanFile }
@@ -116,7 +115,7 @@ fn statement_text(shelf: Shelf, view: View) -> Text {
 }
 
 fn unissued_statement(shelf: Shelf, month: Month) -> Text {
-  statement.render(shelf.period, month, adjustments.due(shelf.months_to_adjust()))
+  statement.render(shelf.period, month, shelf.months_to_adjust())
 }
 
 fn exit_code(month: Month) -> u8 {

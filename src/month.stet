@@ -2,9 +2,9 @@
 // Figures only change through `record`.
 import json { Json }
 import ./account { Cost, Money }
-import ./layout { Layout, Name }
+import ./layout { Figure, Layout, Name }
 import ./ledger { Ledger }
-import ./readings { Origin, Person, Reading, as_cost }
+import ./readings { Origin, Person, Reading, Value, as_cost }
 
 pub data Approval { by: Person, amount: Money }
 
@@ -60,6 +60,20 @@ pub fn Month.product_lines(self) -> List<Line> {
   }
 
   lines
+}
+
+pub data Estimated { figure: Figure, value: Value, approved_by: Person }
+
+// The estimates that no real figure has replaced yet.
+pub fn Month.estimates(self) -> List<Estimated> {
+  var found = List<Estimated>()
+  for at, figure in @ledger.layout.figures {
+    if @ledger.readings[at] is some(reading) and reading.origin is :estimate(approved_by) {
+      found.push(Estimated { figure, value: reading.value, approved_by })
+    }
+  }
+
+  found
 }
 
 // An estimate only fills a gap. A system can't undo a person's correction, since it may well go on

@@ -3,33 +3,32 @@ import json
 import time { YearMonth }
 import unicode
 import ./account { Cost, add_up, all_known }
-import ./adjustments { Adjustment, Amount, amount_of }
+import ./adjustments { Adjustment, Amount, IssuedMonth, amount_of }
 import ./layout { Name }
 import ./ledger { Ledger }
-import ./month { Month }
+import ./month { Estimated, Month }
 import ./readings { Person, as_cost }
 
 type Row = List<Text>
 
-pub fn render(period: YearMonth, month: Month, due: [Adjustment] = []) -> Text {
-  title(period, if month.ledger.is_closed() { "closed" } else { "NOT CLOSED" }) + body(month, due)
+// `earlier` has the issued months if this is the next month, and is otherwise empty.
+pub fn render(period: YearMonth, month: Month, earlier: [IssuedMonth] = []) -> Text {
+  title(period, if month.ledger.is_closed() { "closed" } else { "NOT CLOSED" })
+    + body(month, earlier)
 }
 
-pub fn render_issued(period: YearMonth, month: Month, due: [Adjustment], by: Person) -> Text {
-  title(period, "issued by {by}") + body(month, due)
+pub fn render_issued(period: YearMonth, month: Month, earlier: [IssuedMonth], by: Person) -> Text {
+  title(period, "issued by {by}") + body(month, earlier)
 }
 
 fn title(period: YearMonth, status: Str) -> Text { "Cost statement for {period}: {status}\n" }
 
-fn body(month: Month, due: [Adjustment]) -> Text {
+fn body(month: Month, earlier: [IssuedMonth]) -> Text {
   ledger = month.ledger
   var text = unicode.format_table(total_rows(month), [:left, :right])
-  text += own_table(
-    "Adjustments from issued months",
-    due.map(adjustment => amount_row("  {adjustment.subject.label()}", adjustment.amount)),
-  )
+  text += from_issued_months(month, earlier)
 
-  estimates = estimate_rows(ledger)
+  estimates = month.estimates().map(each => estimate_row(each.figure.name, each))
   if estimates.is_empty() {
     text += "\nEstimates to correct next month: none\n"
   } else {
@@ -111,19 +110,37 @@ fn amount_row(take label: Text, amount: Amount?) -> Row {
   [label, known.number(), if known.is_estimated { "*" } else { "" }]
 }
 
-fn estimate_rows(ledger: Ledger) -> List<Row> {
-  var rows = List<Row>()
-  for at, figure in ledger.layout.figures {
-    if ledger.readings[at] is some(reading) and reading.origin is :estimate(person) {
-      rows.push([
-        "  {figure.name}",
-        reading.value.number(),
-        "due from {figure.system}",
-        "approved by {person}",
-      ])
-    }
+fn estimate_row(label: Str, estimate: Estimated) -> Row {
+  [
+    "  {label}",
+    estimate.value.number(),
+    "due from {estimate.figure.system}",
+    "approved by {estimate.approved_by}",
+  ]
+}
+
+fn from_issued_months(month: Month, earlier: [IssuedMonth]) -> Text {
+  due = adjustments.due(earlier)
+  adjusted = due.map(each => amount_row("  {each.subject.label()}", each.amount))
+  owed = earlier.flat_map(issued => {
+    issued.estimates.map(each => estimate_row("{each.figure.name} for {issued.period}", each))
+  })
+
+  own_table("Adjustments from issued months", adjusted)
+    + own_table("To report", rows_to_report(month, due))
+    + own_table("Estimates still owed from issued months", owed)
+}
+
+fn rows_to_report(month: Month, due: [Adjustment]) -> List<Row> {
+  if due.is_empty() { return [] }
+
+  var rows = List<Row>(), all: Amount? = Amount { cents: 0 }
+  for name, amount in adjustments.to_report(month.product_lines(), due) {
+    rows.push(amount_row("  {name}", amount))
+    all = adjustments.add(all, amount)
   }
 
+  rows.push(amount_row("  all product lines", all))
   rows
 }
 
