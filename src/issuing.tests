@@ -140,7 +140,7 @@ fn issue_february() -> Text {
 }
 
 // The rows under a heading, with single spaces. It's empty if there's no such section.
-fn rows(text: Str, heading: Str) -> List<Text> {
+pub fn rows(text: Str, heading: Str) -> List<Text> {
   rest = text.cut_text("\n{heading}\n").1 else return []
   rest.cut_text("\n\n").0.lines().map(row => row.words().list().join(" "))
 }
