@@ -35,6 +35,7 @@ pub data Shelf { books: Path, period: YearMonth, keeps_to: Identity? = none }
 // A month as it was saved, and what that changed.
 pub data Saved { month: Month, changes: List<Change> }
 
+fn Shelf.of(self, period: YearMonth) -> Shelf { Shelf { books: @books, period } }
 fn Shelf.folder(self) -> Path { "{@books}/{@period}" }
 fn Shelf.file(self) -> Path { "{@folder()}/book.json" }
 
@@ -125,6 +126,10 @@ fn Shelf.not_begun(self) -> error.Error {
 pub fn Shelf.issue(self, by: Person) -> List<Change> {
   _turn = @lock_books(shared: false)
   earlier = @issued_months()
+
+  // A run that was killed may have left its issue unsynced, and a power cut would then leave a gap.
+  if earlier.last() is some(latest) { io.sync(@of(latest.period).folder()) }
+
   was = @read()
   if was.issue is some(issue) {
     fail Refusal { period: @period, reasons: ["{issue.by} has issued it already"] }
@@ -157,7 +162,7 @@ pub fn Shelf.lock_books(self, shared: Bool) -> io.Lock {
 
 // The issued months if this is the next month, and otherwise none of them.
 pub fn Shelf.months_to_adjust(self) -> List<IssuedMonth> {
-  previous = Shelf { books: @books, period: @period.plus_months(-1) else return [] }
+  previous = @of(@period.plus_months(-1) else return [])
   if not previous.may_be_issued() { return [] }
 
   for shelf in reverse @every_month() {
@@ -192,7 +197,7 @@ fn Shelf.issued_months(self) -> List<IssuedMonth> {
 // The shelves of all the months that have folders, oldest first.
 fn Shelf.every_month(self) -> List<Shelf> {
   periods = io.list_names(@books).filter_map(name => YearMonth.parse(name))
-  periods.sorted().map(period => Shelf { books: @books, period })
+  periods.sorted().map(period => @of(period))
 }
 
 // Returns none if the month has no book, or one that isn't issued.
