@@ -22,7 +22,8 @@ class Systems(http.server.BaseHTTPRequestHandler):
         if len(asked) == len(figures):
             all_asked.set()
         all_asked.wait()
-        body = json.dumps({"month": "2027-01", "figures": figures[system]}).encode()
+        month = self.path.split("/")[2].removesuffix(".json")
+        body = json.dumps({"month": month, "figures": figures[system]}).encode()
         self.send_response(200)
         self.send_header("Content-Length", str(len(body)))
         self.end_headers()
@@ -63,9 +64,9 @@ def write_plan(url):
         json.dump(plan, file)
 
 
-def run(command, *arguments):
+def run(command, *arguments, month="2027-01"):
     start = time.monotonic()
-    words = [os.environ["PROGRAM"], command, "2027-01", *arguments]
+    words = [os.environ["PROGRAM"], command, month, *arguments]
     result = subprocess.run(words, capture_output=True, text=True, timeout=150)
     assert result.returncode == 0, result.stderr[-2000:]
     print(f"{command}: {time.monotonic() - start:.2f} s")
@@ -100,9 +101,31 @@ assert row(restated, "all product lines") == [f"{other_costs + 931}.00"]
 assert row(restated, "last") == [last, "approved", "by", "Ruth"]
 assert report in run("journal")
 
+
+def approve_lines(month):
+    text = run("statement", "--current", month=month)
+    lines = ["last"] + [f"line{n}" for n in range(LINES)]
+    run("approve", *[f"{line}={row(text, line)[0]}" for line in lines], "--by", "Ruth", month=month)
+
+
+# January is issued, and February carries a late correction that reaches many product lines.
+approve_lines("2027-01")
+assert run("issue", "--by", "Ruth") == "issue 2027-01 (Ruth)\n"
+issued = run("statement")
+run("correct", "cost1=1001002", "--by", "Tom")
+approve_lines("2027-01")
+to_report = run("close", month="2027-02").split("\nTo report\n")[1]
+assert row(to_report, "all product lines") == [f"{other_costs + 930 + 1_000_000}.00"]
+approve_lines("2027-02")
+*carries, _ = run("issue", "--by", "Ruth", month="2027-02").splitlines()
+assert sum(int(carry.split()[1].replace(".", "")) for carry in carries) == 100_000_000
+assert run("close") == issued
+restated = run("statement", "--current")
+
 # A reply that's nearly as large as one may be, with names that are uncounted or ignored.
 others = [f"x{n}" for n in range(1_100_000)]
 figures["utility"] |= dict.fromkeys(others, 1)
 assert run("refresh") == "nothing changed\n"
 listed = "".join(f"  {name} from utility\n" for name in sorted(others[IGNORED:]))
-assert run("statement") == f"{restated}\nSent but not counted\n{listed}"
+assert run("statement", "--current") == f"{restated}\nSent but not counted\n{listed}"
+assert run("statement") == issued
