@@ -72,6 +72,11 @@ pub fn Shelf.read(self) -> Book {
 // Saves a change together with its journal entry, or neither. Runs take turns, and each starts from
 // what the last one saved.
 pub fn Shelf.change<E>(self, apply: pure fn(edit Month) fails E) -> Saved {
+  // No change touches a book's issue.
+  claim before json.encode<Book>(saving) {
+    last Shelf.decode returned loaded and saving.issue == loaded.issue
+  }
+
   _turn = @lock_books(shared: true)
   var saved: Saved? = none
   io.update(@file(), contents => {
@@ -124,6 +129,9 @@ fn Shelf.not_begun(self) -> error.Error {
 
 // Makes the statement final, and returns what that added to the journal.
 pub fn Shelf.issue(self, by: Person) -> List<Change> {
+  // An issue is never saved over another.
+  claim before json.encode(_) { last Shelf.decode returned loaded and loaded.issue is none }
+
   _turn = @lock_books(shared: false)
   earlier = @issued_months()
 

@@ -1,7 +1,9 @@
 // Decides whether a month can be issued, and what its book then keeps for good.
 import system { unquoted_line }
 import time { YearMonth }
-import ./adjustments { Adjustment, IssuedMonth, Reported, Subject, amount_of }
+import ./adjustments {
+  Adjustment, IssuedMonth, Reported, Subject, amount_of, cents_due, cents_in, cents_of_lines,
+}
 import ./month { Month }
 import ./readings { Person }
 import ./statement
@@ -20,6 +22,31 @@ pub Refusal is Shown {
 
 // `earlier` has the months that are issued, oldest first.
 pub fn prepare(period: YearMonth, month: Month, earlier: [IssuedMonth], by: Person) -> Issue {
+  // Only the first or the next month is issued, when it's closed and each product line is approved,
+  // and so is each adjustment's line. Nothing else is a reason to refuse.
+  spec is_ready = (earlier.last() is not some(latest) or is_month_after(period, latest.period))
+    and month.ledger.is_closed()
+    and every at, center in month.ledger.layout.centers {
+      if center.shares.is_empty() { month.approvals[at] is not none }
+    }
+
+  claim if succeeds {
+    is_ready and adjustments.due(earlier).all(each => each.is_approved)
+  }
+
+  claim if fails Refusal(_) {
+    not is_ready or adjustments.due(earlier).any(each => not each.is_approved)
+  }
+
+  // The issue reports the month's own totals, and exactly what the earlier months had left.
+  claim if succeeds {
+    every subject: Subject {
+      cents_in(result.reported, subject)
+        == cents_due(adjustments.due(earlier), subject)
+          + cents_of_lines(period, month.product_lines(), subject)
+    }
+  }
+
   if earlier.last()?.period is some(latest) and latest.months_until(period) != 1 {
     fail Refusal { period, reasons: [out_of_turn(latest)] }
   }
@@ -43,6 +70,10 @@ pub fn prepare(period: YearMonth, month: Month, earlier: [IssuedMonth], by: Pers
     statement: statement.render_issued(period, month, earlier, by),
     reported: carried + totals,
   }
+}
+
+spec fn is_month_after(later: YearMonth, earlier: YearMonth) -> Bool {
+  12 * later.year + later.month == 12 * earlier.year + earlier.month + 1
 }
 
 fn out_of_turn(latest: YearMonth) -> Text {

@@ -52,6 +52,17 @@ pub fn Month.new(take layout: Layout) -> Month {
 pub data Line { name: Name, total: Cost?, is_approved: Bool }
 
 pub fn Month.product_lines(self) -> List<Line> {
+  // Every product line is here, with its own total and approval, and no department is.
+  claim every at, center in @ledger.layout.centers {
+    if center.shares.is_empty() {
+      any line in result { @is_shown_by(at, line) }
+    }
+  }
+
+  claim every line in result {
+    any at, center in @ledger.layout.centers { center.shares.is_empty() and @is_shown_by(at, line) }
+  }
+
   var lines = List<Line>()
   for at, center in @ledger.layout.centers {
     if not center.is_product_line() { continue }
@@ -60,6 +71,13 @@ pub fn Month.product_lines(self) -> List<Line> {
   }
 
   lines
+}
+
+spec fn Month.is_shown_by(self, center: Int, line: Line) -> Bool {
+  0 <= center < @approvals.size
+    and line.name == @ledger.layout.centers[center].name
+    and line.total == @ledger.accounts[center].total
+    and line.is_approved == (@approvals[center] is not none)
 }
 
 pub data Estimated { figure: Figure, value: Value, approved_by: Person }
