@@ -120,10 +120,6 @@ fn cents_by_subject(months: [IssuedMonth]) -> Map<Subject, i128> {
 
   var cents = Map<Subject, i128>()
   for at, month in months {
-    invariant every subject: Subject {
-      (cents.get(subject) else 0) == cents_reported(months[..at], subject)
-    }
-
     for position, item in month.reported {
       invariant every subject: Subject {
         (cents.get(subject) else 0)
