@@ -46,6 +46,9 @@ None.
 - A reply of over 16 MB is refused, and a redirect isn't followed.
 - `close` of an issued month needs no plan, and exits 0 even if a correction has opened the month again. It still names the month's present uncounted figures on standard error.
 - A month can be issued while a `close` or `refresh` of it is under way. What that run saves afterwards is a late correction, and the `close` prints the issued statement.
-- A refused `issue` names every missing figure and approval at once.
-- A book that can't be read is in the way of `issue` and the next month's statement only if it was issued, or an `issue` of it was cut short. So an office that never issues isn't stopped by another month's damaged book.
+- A refused `issue` names every missing figure and approval at once, unless the month is out of turn.
+- While a month is being issued, statements and changes of every month wait for it.
+- A book that can't be read is in the way of `issue` and the next month's statement only if it says that it's issued, or its folder has `.issuing`. So an office that never issues isn't stopped by another month's damaged book. A folder that can't even be looked into is in the way, since it may hold an issue.
+- If several months are missing between issued ones, the oldest is named.
+- If an amount was carried for a product line that its month's book doesn't have, as after a swap of books, `issue` and the next month's statement exit 2.
 - Adjustments and the amounts to report have no limit on their size.
