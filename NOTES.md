@@ -1,13 +1,13 @@
 # Notes
 
 ## Open questions
-None.
+- Should `estimate` be able to replace a real figure? Its ticket says that a figure takes the estimate "in place of the value that it had", but doesn't name rule 6, so that rule stands. A figure that came from its system or was entered by `correct` is refused: the command exits 2, names it and changes nothing. So a guess that has already been entered by `correct` can't be turned back into an estimate.
 
 ## Rules that must always hold
 1. Every spread adds up to its source amount, to the cent.
 2. The product lines of a closed month cost exactly what the firm spent.
-3. A correction withdraws approval from exactly those totals that it changes, so nobody's name stands beside an amount that they didn't approve.
-4. Any total that rests on an estimate is marked, however many steps away the estimate is.
+3. A correction, which a revision of estimates is too, withdraws approval from exactly those totals that it changes, so nobody's name stands beside an amount that they didn't approve.
+4. Any total that rests on an estimate, the plan's or a revised one, is marked, however many steps away the estimate is.
 5. A correction redoes only the postings that it affects, and leaves none out of date.
 6. An estimate is used only if it was approved and its figure missed the cutoff. It never replaces a real figure.
 7. A crash, or two people working at once, never loses a figure or an approval that was accepted.
@@ -30,10 +30,11 @@ None.
 - A figure that misses its cutoff and has no estimate keeps the month open. Nothing counts as zero for being missing.
 - Odd cents go to the shares with the largest remainders, and in a tie to the one declared first. An expense may be negative, and usage may not.
 - One estimated usage figure marks every share of its spread. A share of 0.00 passes a mark on like any other.
-- An estimate that's in use stays until a real figure replaces it, even if the plan's estimate changes.
+- An estimate that's in use stays until a real figure replaces it or `estimate` revises it, even if the plan's estimate changes.
+- Only an estimate that's in use can be revised. If `estimate` names any other figure, the whole command is refused, and the first such figure is named.
 - A figure that equals its estimate clears the mark and keeps the approval. A withdrawn approval doesn't return if the amount does.
 - A total has one approver, who is the latest. Names are taken on trust.
-- A figure entered by hand can only be replaced by hand. `refresh` says when a system disagrees with one.
+- A figure entered by `correct` can only be replaced by `correct`. `refresh` says when a system disagrees with one.
 - A system can change a figure, but can't take one back by leaving it out.
 - A closed month isn't gathered again, except by `refresh`.
 - A `close` of an open month waits for each system's first reply, error or cutoff, even once it has every figure. It doesn't wait for a system that has no figures in the month, or whose figures were all entered by hand. If such a reply comes after the close has ended, its uncounted names are first listed by a `refresh`.
