@@ -1,21 +1,35 @@
-// What people do to a month by hand: correct its figures, and approve its totals.
+// What people do to a month by hand: correct its figures, revise its estimates, and approve its
+// totals.
 import error
 import system { unquoted_line }
 import ./account { Money }
-import ./month { Month, Offer }
-import ./readings { Person, Reading, expected_number, parse_value }
+import ./layout { Layout }
+import ./month { Month, Offer, Unrevisable }
+import ./readings { Origin, Person, Reading, expected_number, parse_value }
 
 // Takes words such as "gas=950.00", as one correction.
 pub fn correct(edit month: Month, words: [Text], by: Person) {
-  layout = month.ledger.layout
-  offers = read_pairs(words, layout.figures_by_name(), "figure").map(pair => {
+  month.record(read_offers(words, month.ledger.layout, :hand(by)))
+}
+
+// Takes the same words as `correct`, but the figures stay estimates.
+pub fn estimate(edit month: Month, words: [Text], by: Person) {
+  month.revise(read_offers(words, month.ledger.layout, :estimate(by))) catch Unrevisable(reason) {
+    fail match reason {
+      :not_known(name) => mistake("{name} has no value yet, so there's no estimate to revise")
+      :real(name, held) =>
+        mistake("{name} is {held.describe()}, and an estimate can't replace a real figure")
+    }
+  }
+}
+
+fn read_offers(words: [Text], layout: Layout, origin: Origin) -> List<Offer> {
+  read_pairs(words, layout.figures_by_name(), "figure").map(pair => {
     kind = layout.figures[pair.at].kind
     value = parse_value(kind, pair.number)
       else fail mistake("{pair.name} has to be {expected_number(kind)}")
-    Offer { figure: pair.at, reading: Reading { value, origin: :hand(by) } }
+    Offer { figure: pair.at, reading: Reading { value, origin } }
   })
-
-  month.record(offers)
 }
 
 // Takes words such as "pumps=11933.33".

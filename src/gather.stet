@@ -219,10 +219,9 @@ fn tell_overruled(offers: [Offer], ledger: Ledger) {
   for offer in offers {
     figure = ledger.layout.figures[offer.figure]
     if ledger.readings[offer.figure] is some(held) and held.value != offer.reading.value {
-      kept = "{held.value.number()} ({held.origin.describe()})"
       tell(
         figure.system,
-        "it has {figure.name} at {offer.reading.value.number()}, but {kept} stands",
+        "it has {figure.name} at {offer.reading.value.number()}, but {held.describe()} stands",
       )
     }
   }

@@ -129,8 +129,7 @@ pub fn describe(made: [Change]) -> Text {
 
 pub fn Change.line(self) -> Text {
   match self {
-    :figure(name, reading) =>
-      "figure {name} = {reading.value.number()} ({reading.origin.describe()})"
+    :figure(name, reading) => "figure {name} = {reading.describe()}"
     :reversed(posting) => "reverse {posting.amount} from {posting.from} to {posting.to}"
     :posted(posting) => "post {posting.amount} from {posting.from} to {posting.to}"
     :withdrawn(total, approval) => "withdraw approval of {total} at {approval.describe()}"

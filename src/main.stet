@@ -42,6 +42,7 @@ type Command =
   | approve(month: YearMonth, totals: Pairs, Signature)  // approve totals, given as NAME=AMOUNT
   | refresh(month: YearMonth)  // ask the systems again, for late figures and corrections
   | correct(month: YearMonth, figures: Pairs, Signature)  // enter figures, given as NAME=NUMBER
+  | estimate(month: YearMonth, figures: Pairs, Signature)  // revise estimates, given as NAME=NUMBER
   | issue(month: YearMonth, Signature)  // make the statement final
   | journal(month: YearMonth)  // print every figure, posting and approval so far
 
@@ -101,6 +102,12 @@ fn correct(shelf: Shelf, figures: [Text], by: Person) -> u8 {
   exit_code(saved.month)
 }
 
+fn estimate(shelf: Shelf, figures: [Text], by: Person) -> u8 {
+  saved = shelf.change((edit month) => clerk.estimate(edit month, figures, by))
+  report_correction(shelf.period, saved)
+  exit_code(saved.month)
+}
+
 fn approve(shelf: Shelf, totals: [Text], by: Person) {
   saved = shelf.change((edit month) => clerk.approve(edit month, totals, by))
   io.write_stdout(journal.describe(saved.changes))
@@ -129,6 +136,7 @@ fn run(options: Options) -> u8 {
     :approve(period, totals, signed) => approve(options.shelf(period), totals, signed.by)
     :refresh(period) => return refresh(options.shelf(period))
     :correct(period, figures, signed) => return correct(options.shelf(period), figures, signed.by)
+    :estimate(period, figures, signed) => return estimate(options.shelf(period), figures, signed.by)
     :issue(period, signed) =>
       io.write_stdout(journal.describe(options.shelf(period).issue(signed.by)))
     :journal(period) => io.write_stdout(journal.render(options.shelf(period).read().journal))

@@ -1,5 +1,5 @@
 // One month's ledger, the approvals of its totals, and the names of figures that it doesn't count.
-// Figures only change through `record`.
+// Figures only change through `record` and `revise`.
 import json { Json }
 import ./account { Cost, Money }
 import ./layout { Figure, Layout, Name }
@@ -36,6 +36,7 @@ pub data Uncounted { system: Name, names: Set<Text> }
 
 pub data TooLarge {}
 pub type Unapprovable = not_known | differs(total: Money)
+pub type Unrevisable = not_known(figure: Name) | real(figure: Name, held: Reading)
 
 pub TooLarge is Shown {
   fn text(self) -> LogLine { "the expenses are too large to add up" }
@@ -94,8 +95,8 @@ pub fn Month.estimates(self) -> List<Estimated> {
   found
 }
 
-// An estimate only fills a gap. A system can't undo a person's correction, since it may well go on
-// sending the figure that was wrong.
+// The plan's estimate only fills a gap. A system can't undo a person's correction, since it may
+// well go on sending the figure that was wrong.
 table may_replace(offered: Origin, held: Origin) -> Bool {
   :estimate(_) | _        => false
   :system      | :hand(_) => false
@@ -147,6 +148,26 @@ pub fn Month.record(edit self, offers: [Offer]) {
 
   // Taking the offers one by one leaves each figure with the reading that ranks highest.
   prove readings == corrected(@ledger.readings, offers)
+  @rework(readings)
+}
+
+// Puts new estimates in place of ones that are in use, as one correction.
+pub fn Month.revise(edit self, offers: [Offer]) {
+  require offers.all(offer => offer.suits(@ledger.layout) and offer.reading.origin is :estimate(_))
+
+  var readings = @ledger.readings
+  for offer in offers {
+    name = @ledger.layout.figures[offer.figure].name
+    held = @ledger.readings[offer.figure] else fail Unrevisable.not_known(name)
+    if held.origin is not :estimate(_) { fail Unrevisable.real(name, held) }
+    readings[offer.figure] = offer.reading
+  }
+
+  @rework(readings)
+}
+
+// Takes new readings, and withdraws approval from the totals that they change.
+fn Month.rework(edit self, take readings: List<Reading?>) {
   if not can_be_added_up(readings) { fail TooLarge {} }
 
   @ledger.rework(readings)

@@ -183,6 +183,7 @@ const february_commands: List<Text> = [
   "approve 2027-02 pumps=300.00 --by Ruth",
   "refresh 2027-02",
   "correct 2027-02 gas=930.00 --by Tom",
+  "estimate 2027-02 gas=960.00 --by Tom",
   "issue 2027-02 --by Ruth",
   "journal 2027-02",
 ]

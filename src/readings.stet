@@ -29,7 +29,9 @@ pub fn Value.number(self) -> Text {
   }
 }
 
-pub fn Origin.describe(self) -> Text {
+pub fn Reading.describe(self) -> Text { "{@value.number()} ({@origin.describe()})" }
+
+fn Origin.describe(self) -> Text {
   match self {
     :estimate(person) => "estimate approved by {person}"
     :system => "from its system"

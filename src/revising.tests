@@ -1,0 +1,177 @@
+// Revising estimates with the real main. A system answers 404 until a test gives it figures.
+import io
+import server/scenarios {
+  CommandResult, FakeResponse, PeerRequest, Peers, read_file, run_command, write_file,
+}
+import ./office { at_the_office, plan_text, printed, refusal }
+
+with scenarios
+
+// January's figures from each system, as JSON's members.
+shared type Systems { sends: Map<Text, Text> = Map() }
+
+Systems is Peers {
+  fn respond(edit self, request: PeerRequest) -> FakeResponse {
+    figures = @sends.get(request.peer) else return FakeResponse { status: 404 }
+    FakeResponse { body: `{"month": "2027-01", "figures": {` + figures + ` }}` }
+  }
+}
+
+with Peers = Systems {}
+
+fn close_and_approve() {
+  _ = printed("close 2027-01")
+  _ = printed("approve 2027-01 pumps=300.00 valves=600.00 repairs=500.00 --by Ruth")
+}
+
+// The hours have no estimate, so the month stays open.
+fn close_without_hours() {
+  hours = `"usage": [{"name": "hours", "system": "works"},`
+  write_file("plan.json", plan_text().replace(`"usage": [`, hours))
+  expect run_command("close 2027-01").exit_code == 1
+}
+
+fn expect_refused(figures: Str, message: Str) {
+  book = read_file("books/2027-01/book.json")
+  expect run_command("estimate 2027-01 {figures} --by Tom") == refusal(message)
+  expect read_file("books/2027-01/book.json") == book
+}
+
+// ## A revision
+
+test "a revision is one correction and needs no plan, whether or not the month is issued" {
+  at_the_office(() => {
+    close_and_approve()
+    if each(true, false) { _ = printed("issue 2027-01 --by Ruth") }
+    io.remove("plan.json")
+
+    revised = """
+      figure gas = 960.00 (estimate approved by Tom)
+      figure vans = 500.00 (estimate approved by Tom)
+      reverse 900.00 from gas to heating
+      post 960.00 from gas to heating
+      reverse 300.00 from heating to pumps
+      post 320.00 from heating to pumps
+      reverse 600.00 from heating to valves
+      post 640.00 from heating to valves
+      withdraw approval of pumps at 300.00 * (Ruth)
+      withdraw approval of valves at 600.00 * (Ruth)
+
+      """
+    expect run_command("estimate 2027-01 gas=960.00 vans=500.00 --by Tom")
+      == CommandResult { stdout: revised }
+    expect printed("estimate 2027-01 gas=960 --by Tom") == "nothing changed\n"
+    expect printed("journal 2027-01").ends_with("Z\n{revised}")
+    expect printed("statement 2027-01 --current") == """
+      Cost statement for 2027-01: closed
+
+      Product lines
+        pumps               320.00  *  not approved
+          heating           320.00  *
+        valves              640.00  *  not approved
+          heating           640.00  *
+        repairs             500.00  *  approved by Ruth
+          vans              500.00  *
+
+      Departments
+        heating             960.00  *  not approved
+          gas               960.00  *
+
+      Reconciliation
+        all product lines  1460.00  *
+        all expenses       1460.00  *
+
+      Estimates to correct next month (* marks what rests on one)
+        gas          960.00  due from utility  approved by Tom
+        vans         500.00  due from works    approved by Tom
+        area-pumps        1  due from works    approved by Ruth
+        area-valves       2  due from works    approved by Ruth
+
+      """
+  })
+}
+
+test "usage that's revised in the same proportions redoes nothing, and withdraws nothing" {
+  at_the_office(() => {
+    close_and_approve()
+    expect printed("estimate 2027-01 area-valves=3 area-pumps=1.5 --by Tom") == """
+      figure area-pumps = 1.5 (estimate approved by Tom)
+      figure area-valves = 3 (estimate approved by Tom)
+
+      """
+  })
+}
+
+test "a revision that strands a cost opens the month again, and another can close it" {
+  at_the_office(() => {
+    close_and_approve()
+    outcome = run_command("estimate 2027-01 area-pumps=0 area-valves=0 --by Tom")
+    expect outcome.exit_code == 1
+    expect outcome.stderr
+      == "2027-01 isn't closed: heating can't be spread, since its usage figures are all zero\n"
+    expect printed("estimate 2027-01 area-pumps=1 --by Tom")
+      .contains("post 900.00 from heating to pumps\n")
+  })
+}
+
+test "a revised estimate outlasts a later close, and gives way to the bill" {
+  at_the_office(() => {
+    close_without_hours()
+    expect run_command("estimate 2027-01 gas=960.00 --by Tom").exit_code == 1
+    revised = printed("statement 2027-01")
+    expect revised.contains("  gas          960.00  due from utility  approved by Tom\n")
+    expect run_command("close 2027-01").stdout == revised
+
+    Peers.sends["utility"] = `"gas": 930.00`
+    Peers.sends["works"] = `"hours": 1`
+    _ = printed(each("close 2027-01", "refresh 2027-01"))
+    billed = printed("statement 2027-01")
+    expect billed.contains("    gas               930.00\n")
+    expect not billed.contains("due from utility")
+  })
+}
+
+// ## What's refused
+
+test "a figure that has no value yet can't be revised" {
+  at_the_office(() => {
+    expect_refused("gas=960.00", "there's no book for 2027-01, so run close first")
+    close_without_hours()
+    expect_refused("gas=960.00 hours=8", "hours has no value yet, so there's no estimate to revise")
+  })
+}
+
+test "a revision never replaces a real figure, even with the same number" {
+  at_the_office(() => {
+    Peers.sends["utility"] = `"gas": 900.00`
+    close_and_approve()
+    _ = printed("correct 2027-01 area-pumps=1 --by Ruth")
+    expect_refused(
+      "vans=450.00 gas={each(900, 960)}",
+      "gas is 900.00 (from its system), and an estimate can't replace a real figure",
+    )
+
+    expect_refused(
+      "vans=450.00 area-pumps={each(1, 2)}",
+      "area-pumps is 1 (entered by Ruth), and an estimate can't replace a real figure",
+    )
+  })
+}
+
+test "a revision with a mistake in it is refused as a correction is" {
+  at_the_office(() => {
+    close_and_approve()
+    book = read_file("books/2027-01/book.json")
+    for mistake in [
+      "area-pumps=-1", "vans=1.001", "vans=92233720368547758", "gas=1", "tea=1", "vans",
+    ] {
+      outcome = run_command("estimate 2027-01 gas=990.00 {mistake} --by Tom")
+      expect outcome.exit_code == 2
+      expect outcome == run_command("correct 2027-01 gas=990.00 {mistake} --by Tom")
+    }
+
+    expect run_command(each("estimate 2027-01 gas=990.00", "estimate 2027-01 --by Tom")).exit_code
+      == 2
+    expect read_file("books/2027-01/book.json") == book
+  })
+}
