@@ -1,5 +1,5 @@
-// Compares the real main, over drawn runs of corrections, approvals, issues and moved books, with a
-// slow model of four months. The model calls none of the program's code.
+// Compares the real main, over drawn runs of corrections, revisions, approvals, issues and moved
+// books, with a slow model of four months. The model calls none of the program's code.
 import io
 import server/scenarios { run_command, set_peer, write_file }
 import ./account { Money }
@@ -19,6 +19,7 @@ type Correction = gas(Few) | vans(Few) | areas(are_zero: Bool)
 type Step =
   | correct(Place, Correction)
   | correct_issued(Place, Correction)
+  | revise_gas(Place, Few)
   | approve(Place, line: Few)
   | issue(Place)
   | approve_and_issue_next
@@ -34,6 +35,7 @@ data Final { text: Text, totals: Map<Text, Int>, carried: List<Due> }
 data Costs {
   has_repairs: Bool,
   gas: Total = Total { cents: 90000, is_marked: true },
+  gas_estimated_by: Text = "Ruth",
   vans: Total = Total { cents: 50000, is_marked: true },
   are_areas_estimated: Bool = true,
   are_areas_zero: Bool = false,
@@ -63,6 +65,12 @@ fn Costs.total(self, line: Str) -> Total? {
     "pumps" => @heating(1)
     "valves" => if @has_repairs { @heating(2) } else { sum_of([@heating(2), @vans]) }
     else => @vans
+  }
+}
+
+fn Costs.withdraw_changed(edit self, was: Costs) {
+  for line in was.lines() {
+    if was.total(line)?.cents != @total(line)?.cents { _ = @approved.swap_remove(line) }
   }
 }
 
@@ -123,11 +131,18 @@ fn owed_in(months: [Costs], at: Int) -> List<Text> {
   var found = List<Text>()
   for from, month in months {
     if latest(months) != at - 1 or month.issued is none { continue }
-    if month.gas.is_marked { found.push("gas for {periods[from]} 900.00") }
-    if month.vans.is_marked { found.push("vans for {periods[from]} 500.00") }
+    if month.gas.is_marked {
+      gas = Money.units(month.gas.cents)
+      found.push(
+        "gas for {periods[from]} {gas} due from utility approved by {month.gas_estimated_by}"
+      )
+    }
+
+    from_works = "due from works approved by Ruth"
+    if month.vans.is_marked { found.push("vans for {periods[from]} 500.00 {from_works}") }
     if month.are_areas_estimated {
-      found.push("area-pumps for {periods[from]} 1")
-      found.push("area-valves for {periods[from]} 2")
+      found.push("area-pumps for {periods[from]} 1 {from_works}")
+      found.push("area-valves for {periods[from]} 2 {from_works}")
     }
   }
 
@@ -164,12 +179,24 @@ fn correct(edit months: List<Costs>, at: Int, correction: Correction) {
     }
   }
 
-  for line in was.lines() {
-    if was.total(line)?.cents != month.total(line)?.cents { _ = month.approved.swap_remove(line) }
-  }
-
+  month.withdraw_changed(was)
   expect run_command("correct {periods[at]} {figures} --by Tom").exit_code
     == if month.are_areas_zero { 1 } else { 0 }
+}
+
+fn revise_gas(edit months: List<Costs>, at: Int, cents: Int) {
+  outcome = run_command("estimate {periods[at]} gas={Money.units(cents)} --by Tom")
+  was = copy months[at]
+  if not was.gas.is_marked {
+    expect outcome.exit_code == 2
+    return
+  }
+
+  edit month = months[at]
+  month.gas.cents = cents
+  month.gas_estimated_by = "Tom"
+  month.withdraw_changed(was)
+  expect outcome.exit_code == if month.are_areas_zero { 1 } else { 0 }
 }
 
 fn approve(edit months: List<Costs>, at: Int, line: Str) {
@@ -220,6 +247,7 @@ fn take_step(edit months: List<Costs>, step: Step) {
     :correct(at, correction) => correct(edit months, at, correction)
     :correct_issued(at, correction) =>
       correct(edit months, at % ((latest(months) else 0) + 1), correction)
+    :revise_gas(at, few) => revise_gas(edit months, at, 60000 + 30000 * few)
     :approve(at, line) => approve(edit months, at, months[at].lines().get(line) else "pumps")
     :issue(at) => issue(edit months, at)
     :approve_and_issue_next => approve_and_issue_next(edit months)
@@ -240,9 +268,7 @@ fn compare(months: [Costs]) {
     expect rows(text, "Adjustments from issued months")
       == due.map(each => "{each.line} for {periods[each.from]} {shown(each.total)}")
     expect rows(text, "To report") == rows_to_report(month, due)
-    expect rows(text, "Estimates still owed from issued months")
-        .map(row => Text(row.cut_text(" due from").0))
-      == owed_in(months, at)
+    expect rows(text, "Estimates still owed from issued months") == owed_in(months, at)
   }
 }
 

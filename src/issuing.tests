@@ -118,10 +118,15 @@ test "a close that's still waiting when its month is issued prints the issued st
 
 // ## Adjustments
 
-// January is issued and then corrected. February has other estimates, and no repairs.
+// January is issued and then corrected.
 fn correct_january_late() {
   close_and_issue("2027-01")
   _ = printed("correct 2027-01 gas=930.00 vans=480.00 --by Tom")
+  write_february_plan()
+}
+
+// February has other estimates, and no repairs.
+pub fn write_february_plan() {
   february = plan_text()
     .replace(`"value": 900`, `"value": 1200`)
     .replace(`"value": 500`, `"value": 450`)

@@ -3,6 +3,7 @@ import io
 import server/scenarios {
   CommandResult, FakeResponse, PeerRequest, Peers, read_file, run_command, write_file,
 }
+import ./issuing { rows, write_february_plan }
 import ./office { at_the_office, plan_text, printed, refusal }
 
 with scenarios
@@ -128,6 +129,54 @@ test "a revised estimate outlasts a later close, and gives way to the bill" {
     billed = printed("statement 2027-01")
     expect billed.contains("    gas               930.00\n")
     expect not billed.contains("due from utility")
+  })
+}
+
+// ## An issued month
+
+test "the next month shows a revision, and its estimate is owed until the bill comes" {
+  at_the_office(() => {
+    close_and_approve()
+    _ = printed("issue 2027-01 --by Ruth")
+    issued = printed("statement 2027-01")
+    _ = printed("estimate 2027-01 gas=960.00 vans=500.00 --by Tom")
+    expect printed("close 2027-01") == issued
+    expect read_file("plan.json") == plan_text()
+
+    write_february_plan()
+    february = printed("close 2027-02")
+    expect february.cut_text("  all expenses       1650.00  *\n\n").1 == """
+      Adjustments from issued months
+        pumps for 2027-01   20.00  *
+        valves for 2027-01  40.00  *
+
+      To report
+        pumps               420.00  *
+        valves             1290.00  *
+        all product lines  1710.00  *
+
+      Estimates still owed from issued months
+        gas for 2027-01          960.00  due from utility  approved by Tom
+        vans for 2027-01         500.00  due from works    approved by Tom
+        area-pumps for 2027-01        1  due from works    approved by Ruth
+        area-valves for 2027-01       2  due from works    approved by Ruth
+
+      Estimates to correct next month (* marks what rests on one)
+        gas          1200.00  due from utility  approved by Ruth
+        vans          450.00  due from works    approved by Ruth
+        area-pumps         1  due from works    approved by Ruth
+        area-valves        2  due from works    approved by Ruth
+
+      """
+
+    Peers.sends["utility"] = `"gas": 960.00`
+    Peers.sends["works"] = ""
+    expect printed("refresh 2027-01") == "figure gas = 960.00 (from its system)\n"
+    billed = printed("statement 2027-02")
+    owed = "Estimates still owed from issued months"
+    expect billed.cut_text(owed).0 == february.cut_text(owed).0
+    expect rows(billed, owed) == rows(february, owed)[1..]
+    expect printed("statement 2027-01") == issued
   })
 }
 
