@@ -1,10 +1,11 @@
-// Compares a month, after each of a run of arrivals and corrections, with a slow model that works
-// everything out afresh from the plan's names. The model calls none of the program's code.
+// Compares a month, after each of a run of arrivals, corrections and revisions, with a slow model
+// that works everything out afresh from the plan's names. The model calls none of the program's
+// code.
 import json
 import time { YearMonth }
 import ./account { Money, Quantity }
 import ./journal
-import ./month { Month, Offer }
+import ./month { Month, Offer, Unrevisable }
 import ./plan { Department, Expense, Measure, Plan, Receiver }
 import ./readings { Origin, Reading, Used, Value }
 import ./samples
@@ -18,6 +19,8 @@ data Route { skip: Place, by: Place }
 data Firm { expenses_to: [Place; 4], routes: [[Route; 3]; 5] }
 type Sender = estimate | system | hand
 data Arrival { figure: Place, number: i16, sender: Sender }
+data Guess { figure: Place, number: i16 }
+type Step = correct(List<Arrival>) | revise(Guess, also: Guess?)
 
 fn Firm.plan(self) -> Plan {
   var plan = Plan { expenses: [], product_lines: ["c5", "c6", "c7"] }
@@ -62,9 +65,42 @@ fn Arrival.offer(self) -> Offer {
   Offer { figure: @figure, reading: Reading { value, origin } }
 }
 
+fn Guess.arrival(self) -> Arrival {
+  Arrival { figure: @figure, number: @number, sender: :estimate }
+}
+
+fn Guess.offer(self) -> Offer {
+  var offer = @arrival().offer()
+  offer.reading.origin = :estimate("Tom")
+  offer
+}
+
+// Returns false if the step is refused.
+fn Step.apply(self, edit month: Month) -> Bool {
+  match self {
+    :correct(arrivals) => month.record(arrivals.map(arrival => arrival.offer()))
+    :revise(first, also) => month.revise(
+      both(first, also).map(guess => guess.offer())
+    ) catch Unrevisable(_) {
+      return false
+    }
+  }
+
+  true
+}
+
+fn both(first: Guess, also: Guess?) -> List<Guess> {
+  if also is some(second) { [first, second] } else { [first] }
+}
+
 // ## The model
 
-data Known { units: Int = 0, is_marked: Bool = false, is_by_hand: Bool = false }
+data Known {
+  units: Int = 0,
+  is_marked: Bool = false,
+  is_by_hand: Bool = false,
+  is_revised: Bool = false,
+}
 
 fn take_in(edit figures: Map<Text, Known>, arrival: Arrival) {
   name = "f{arrival.figure}"
@@ -76,6 +112,25 @@ fn take_in(edit figures: Map<Text, Known>, arrival: Arrival) {
     is_marked: arrival.sender is :estimate,
     is_by_hand: arrival.sender is :hand,
   }
+}
+
+fn model_step(edit figures: Map<Text, Known>, step: Step) -> Bool {
+  match step {
+    :correct(arrivals) => for arrival in arrivals { take_in(edit figures, arrival) }
+    :revise(first, also) => {
+      guesses = both(first, also)
+      if guesses.any(guess => figures.get("f{guess.figure}")?.is_marked != true) { return false }
+      for guess in guesses {
+        figures["f{guess.figure}"] = Known {
+          units: guess.arrival().units(),
+          is_marked: true,
+          is_revised: true,
+        }
+      }
+    }
+  }
+
+  true
 }
 
 fn model_totals(plan: Plan, figures: Map<Text, Known>) -> Map<Text, Known> {
@@ -168,8 +223,21 @@ fn compare_statement(month: Month, figures: Map<Text, Known>, totals: Map<Text, 
       expect row == "waiting"
     }
 
-    expect (printed_row(text, "f{at}") is not none) == (figures.get("f{at}")?.is_marked == true)
+    expect printed_row(text, "f{at}")?.join(" ") == model_estimate_row(figures, at)
   }
+}
+
+fn model_estimate_row(figures: Map<Text, Known>, at: Int) -> Text? {
+  figure = try figures.get("f{at}")
+  if not figure.is_marked { return none }
+
+  number = if at < 4 {
+    Money.units(figure.units).text()
+  } else {
+    Quantity.units(figure.units).text().without_trailing_zeros()
+  }
+
+  "{number} due from any approved by {if figure.is_revised { "Tom" } else { "Ruth" }}"
 }
 
 // Every line about an approval has its total's amount and mark, as they are in `totals`.
@@ -184,13 +252,13 @@ fn compare_approval_lines(changes: [journal.Change], totals: Map<Text, Known>) {
   }
 }
 
-fn compare(firm: Firm, corrections: [List<Arrival>]) {
+fn compare(firm: Firm, steps: [Step]) {
   plan = firm.plan()
   var month = Month(plan.layout()), figures = Map<Text, Known>()
   var standing = List<journal.Posting>()
-  for arrivals in corrections {
+  for step in steps {
     before = model_totals(plan, figures)
-    for arrival in arrivals { take_in(edit figures, arrival) }
+    is_accepted = model_step(edit figures, step)
 
     after = model_totals(plan, figures)
     unapproved = copy month
@@ -198,7 +266,7 @@ fn compare(firm: Firm, corrections: [List<Arrival>]) {
     compare_approval_lines(journal.changes(unapproved, month), before)
 
     earlier = copy month
-    month.record(arrivals.map(arrival => arrival.offer()))
+    expect step.apply(edit month) == is_accepted
     changes = journal.changes(earlier, month)
     replay(edit standing, changes)
     compare_approval_lines(changes, before)
@@ -228,7 +296,7 @@ fn compare(firm: Firm, corrections: [List<Arrival>]) {
 }
 
 test "figures that trickle in match the model" (firm: Firm, arrivals: List<Arrival>) {
-  compare(firm, arrivals.map(arrival => List.filled(1, arrival)))
+  compare(firm, arrivals.map(arrival => Step.correct([arrival])))
 }
 
 test "corrections to a whole month match the model" (
@@ -238,7 +306,31 @@ test "corrections to a whole month match the model" (
 ) {
   var every_figure = List<Arrival>()
   for figure in 0..8 { every_figure.push(Arrival { ..first[figure], figure }) }
-  compare(firm, List.filled(1, every_figure) + corrections)
+  compare(
+    firm,
+    (List.filled(1, every_figure) + corrections).map(arrivals => Step.correct(arrivals)),
+  )
+}
+
+test "revisions, as real figures trickle in, match the model" (
+  firm: Firm,
+  estimates: [i16; 8],
+  missing: Place?,
+  rounds: List<(Guess, Guess?, Arrival?)>,
+) {
+  var steps = List<Step>()
+  for figure in 0..8 {
+    if missing != figure {
+      steps.push(:correct([Arrival { figure, number: estimates[figure], sender: :estimate }]))
+    }
+  }
+
+  for (first, also, late) in rounds {
+    steps.push(:revise(first, also))
+    if late is some(arrival) { steps.push(:correct([arrival])) }
+  }
+
+  compare(firm, steps)
 }
 
 test "a month with the largest expenses that are accepted adds up, prints and reads back" (
