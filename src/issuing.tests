@@ -483,6 +483,7 @@ table Work         | arguments: Str {
   issue_march      | "issue 2027-03 --by Ruth"
   correct_january  | "correct 2027-01 gas=960.00 --by Tom"
   correct_february | "correct 2027-02 vans=455.00 --by Tom"
+  revise_january   | "estimate 2027-01 area-pumps=2 --by Tom"
   approve_january  | "approve 2027-01 pumps=320.00 valves=640.00 --by Tom"
   approve_february | "approve 2027-02 heating=1200.00 --by Tom"
   close            | "close 2027-02"

@@ -1,7 +1,8 @@
 // Revising estimates with the real main. A system answers 404 until a test gives it figures.
 import io
 import server/scenarios {
-  CommandResult, FakeResponse, PeerRequest, Peers, read_file, run_command, write_file,
+  CommandResult, FakeResponse, PeerRequest, Peers, check_all_or_nothing, check_concurrent,
+  read_file, run_command, start_command, wait, write_file,
 }
 import ./issuing { rows, write_february_plan }
 import ./office { at_the_office, plan_text, printed, refusal }
@@ -222,5 +223,51 @@ test "a revision with a mistake in it is refused as a correction is" {
     expect run_command(each("estimate 2027-01 gas=990.00", "estimate 2027-01 --by Tom")).exit_code
       == 2
     expect read_file("books/2027-01/book.json") == book
+  })
+}
+
+// ## Failures, and several people at once
+
+const revise_gas = "estimate 2027-01 gas=960.00 --by Tom"
+const reads: List<Text> = ["statement 2027-01", "statement 2027-01 --current"]
+
+test "a revision and another command at once act as if one ran after the other" {
+  other = each(
+    "refresh 2027-01",
+    "correct 2027-01 gas=940.00 --by Ruth",
+    "estimate 2027-01 gas=950.00 vans=450.00 --by Ruth",
+    "approve 2027-01 heating=900.00 --by Ruth",
+    "issue 2027-01 --by Ruth",
+  )
+
+  at_the_office(() => {
+    close_and_approve()
+    Peers.sends["utility"] = `"gas": 930.00`
+    Peers.sends["works"] = ""
+    if each(true, false) {
+      check_concurrent(revise_gas, other, reads)
+    } else {
+      check_concurrent(other, revise_gas, reads)
+    }
+  })
+}
+
+test "a close that's still waiting keeps a revision, which is refused before its figure's cutoff" {
+  at_the_office(() => {
+    write_file("plan.json", plan_text().replace(`0.2}`, `5}`))
+    closing = start_command("close 2027-01")
+    wait(1s)
+    expect_refused("vans=450.00", "vans has no value yet, so there's no estimate to revise")
+    expect run_command(revise_gas).exit_code == 1
+
+    expect closing.wait_for_exit(10s) == 0
+    expect closing.stdout().contains("  gas          960.00  due from utility  approved by Tom\n")
+  })
+}
+
+test "whatever fails, a revision is saved whole or not at all" {
+  at_the_office(() => {
+    close_and_approve()
+    check_all_or_nothing(revise_gas, reads: reads)
   })
 }

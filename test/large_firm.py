@@ -88,6 +88,12 @@ last, mark = row(closed, "last")[:2]
 assert mark == "*"
 run("approve", "d0=1900", f"last={last}", "--by", "Ruth")
 
+# A revised estimate still marks the far end of the chain, whose total and approval don't change.
+revised = run("estimate", "gas=960", "--by", "Tom")
+assert revised.count("withdraw") == 1 and "withdraw approval of d0 " in revised
+assert row(run("statement"), "last") == [last, "*", "approved", "by", "Ruth"]
+run("approve", "d0=1960", "--by", "Ruth")
+
 # The difference is used up within a few dozen steps, but the mark is cleared all the way down.
 figures["utility"]["gas"] = 930
 report = run("refresh")
