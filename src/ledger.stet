@@ -272,7 +272,7 @@ pub proof fn product_lines_cost_what_was_spent(ledger: Ledger) {
 // ## Marks
 // These say what rests on an estimate from the layout and the readings alone, without any account.
 
-spec fn is_estimate(reading: Reading?) -> Bool {
+pub spec fn is_estimate(reading: Reading?) -> Bool {
   reading is some(known) and known.origin is :estimate(_)
 }
 

@@ -29,6 +29,9 @@ claim never uses files except [
 
 claim never uses plan.Plan.estimates except [gather.post_arrivals]
 
+// Only a person revises an estimate, so a close can't put the plan's back.
+claim never uses Month.revise except [estimate]
+
 // Works out what each product line cost in a month, such as 2027-01.
 data Options {
   plan: cli.File?,   // the plan (default: plan.json)

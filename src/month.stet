@@ -3,7 +3,7 @@
 import json { Json }
 import ./account { Cost, Money }
 import ./layout { Figure, Layout, Name }
-import ./ledger { Ledger }
+import ./ledger { Ledger, is_estimate, suit_their_figures }
 import ./readings { Origin, Person, Reading, Value, as_cost }
 
 pub data Approval { by: Person, amount: Money }
@@ -154,20 +154,53 @@ pub fn Month.record(edit self, offers: [Offer]) {
 // Puts new estimates in place of ones that are in use, as one correction.
 pub fn Month.revise(edit self, offers: [Offer]) {
   require offers.all(offer => offer.suits(@ledger.layout) and offer.reading.origin is :estimate(_))
+  claim if fails { self == old self }
+  claim @ledger.layout == old @ledger.layout and identical(@uncounted, old @uncounted)
+
+  // Each named figure takes its new estimate, and no other changes.
+  claim if succeeds { @ledger.readings == revised(old @ledger.readings, offers) }
+
+  // A revision is refused only if a figure has no estimate in use, or the expenses wouldn't fit.
+  claim fails
+    == (any offer in offers { not is_estimate((old @ledger).readings[offer.figure]) }
+      or is_too_large(revised(old @ledger.readings, offers)))
+
+  // Approval is withdrawn from exactly those totals that change.
+  claim every center, approval in old @approvals {
+    (was, now) = ((old @ledger).accounts[center].total, @ledger.accounts[center].total)
+    @approvals[center] == if now?.amount == was?.amount { approval } else { none }
+  }
+
+  // A guess never replaces a real figure or fills a gap. Nor does it pass for real, so by
+  // `marks_follow_estimates` every total that rests on it is marked.
+  claim every figure, was in old @ledger.readings {
+    if is_estimate(was) {
+      is_estimate(@ledger.readings[figure])
+    } else {
+      @ledger.readings[figure] == was
+    }
+  }
 
   var readings = @ledger.readings
-  for offer in offers {
+  for at, offer in offers {
+    invariant every figure, was in @ledger.readings {
+      readings[figure] == latest_reading(was, offers[..at], figure)
+    }
+
     name = @ledger.layout.figures[offer.figure].name
     held = @ledger.readings[offer.figure] else fail Unrevisable.not_known(name)
     if held.origin is not :estimate(_) { fail Unrevisable.real(name, held) }
     readings[offer.figure] = offer.reading
   }
 
+  prove readings == revised(@ledger.readings, offers)
   @rework(readings)
 }
 
 // Takes new readings, and withdraws approval from the totals that they change.
 fn Month.rework(edit self, take readings: List<Reading?>) {
+  proved require suit_their_figures(readings, @ledger.layout)
+
   if not can_be_added_up(readings) { fail TooLarge {} }
 
   @ledger.rework(readings)
@@ -190,6 +223,14 @@ spec fn prevailing(held: Reading?, offers: [Offer], figure: Int) -> Reading? {
   if by_hand is some(offer) { return offer.reading }
   if is_by_hand(held) { return held }
   sent?.reading else held else estimate?.reading
+}
+
+spec fn revised(readings: [Reading?], offers: [Offer]) -> [Reading?] {
+  range_list(0, readings.size).map(figure => latest_reading(readings[figure], offers, figure))
+}
+
+spec fn latest_reading(held: Reading?, offers: [Offer], figure: Int) -> Reading? {
+  offers.last_where(offer => offer.figure == figure)?.reading else held
 }
 
 spec fn is_by_hand(reading: Reading?) -> Bool {
