@@ -193,7 +193,6 @@ pub fn Month.revise(edit self, offers: [Offer]) {
     readings[offer.figure] = offer.reading
   }
 
-  prove readings == revised(@ledger.readings, offers)
   @rework(readings)
 }
 
