@@ -22,12 +22,15 @@ The real bill clears the marks. Pumps now cost 11954.00 and need approving again
 | `approve MONTH NAME=AMOUNT… --by PERSON` | Approves the totals of departments or product lines, if those are still their amounts. |
 | `refresh MONTH` | Asks each system once more, and takes what has changed as one correction. |
 | `correct MONTH NAME=NUMBER… --by PERSON` | Enters figures by hand, as one correction. |
+| `estimate MONTH NAME=NUMBER… --by PERSON` | Revises estimates that are in use, as one correction. |
 | `issue MONTH --by PERSON` | Makes the statement final, and carries the adjustments on it. |
 | `journal MONTH` | Prints every figure, posting, reversal, approval, carry and issue. |
 
+Use `estimate` for a better guess, and `correct` for a real figure. A revised estimate keeps its marks, and is listed with its new value and approver, still due from its system. A later `close` doesn't put the plan's estimate back, and `refresh` takes the real figure when it comes. If a named figure has no value yet, or has a real one from its system or from `correct`, `estimate` exits 2, names it and changes nothing.
+
 An approval of a total that rests on an estimate is marked too, as in `approve pumps at 11933.33 * (Ruth)`. So is a withdrawal, if its total rested on one just before the correction. Postings and reversals have no mark, and a mark that clears adds no line. A journal line stays as it was first printed, so entries that were saved before there were marks have none.
 
-The plan is plan.json, or `--plan PATH`. Months are kept in books/, or `--books FOLDER`, which can't hold the plan. The exit code is 2 for a failure. It's 1 if `close`, `refresh` or `correct` leaves the month open, or if `refresh` had trouble with a system. `close` of an issued month exits 0.
+The plan is plan.json, or `--plan PATH`. Months are kept in books/, or `--books FOLDER`, which can't hold the plan. The exit code is 2 for a failure. It's 1 if `close`, `refresh`, `correct` or `estimate` leaves the month open, or if `refresh` had trouble with a system. `close` of an issued month exits 0.
 
 Every command refuses a book that's in another month's folder, and leaves it untouched. That has a limit: a book that was saved by an earlier version can't say which month it's for. It's taken as its folder's, even if it was copied there, and belongs to that month once it's next changed.
 
@@ -35,11 +38,11 @@ Every command refuses a book that's in another month's folder, and leaves it unt
 
 The first month issued may be any. After that only the *next month* may be, which is the one after the latest issued. It has to be closed, with every product line approved, and each adjustment's line has to be approved in the month that it comes from. Departments need no approval, and estimates are allowed. Otherwise `issue` changes nothing, and names what's in the way.
 
-From then on, `statement` and `close` print the month exactly as it was issued. It's still corrected, refreshed and approved as before. Each of its product lines then has an *adjustment*: its present total, less its total as issued, less what later months have carried for it. The next month's statement has up to three more sections:
+From then on, `statement` and `close` print the month exactly as it was issued. It's still corrected, revised, refreshed and approved as before. Each of its product lines then has an *adjustment*: its present total, less its total as issued, less what later months have carried for it. The next month's statement has up to three more sections:
 
 - `Adjustments from issued months` lists those that aren't 0.00. One is marked if its present total is, and is `waiting` if a correction has left the line without a total.
 - `To report` has each product line's own total plus its adjustments, matched by name, and their sum.
-- `Estimates still owed from issued months` lists those that no real figure has replaced yet.
+- `Estimates still owed from issued months` lists those that no real figure has replaced yet, with their present values and approvers.
 
 Issuing that month carries the adjustments, as in `carry 10.00 * to pumps for 2027-01`, and later differences fall to the month after. They're never spread, and change none of the month's own totals or approvals.
 
@@ -75,15 +78,16 @@ Proved, for every firm and every run of corrections:
 - A month is closed exactly when it has every figure, or its estimate, and no department has a cost that nobody used. Its product lines then cost exactly the sum of the plan's expenses (src/ledger.stet). The list of what holds a month up is empty only then (src/statement.stet).
 - A department's or a product line's total is marked if and only if it rests on an estimate, however many steps away (src/ledger.stet).
 - A new approval in the journal is marked if and only if its total rests on an estimate, and a withdrawal if and only if it did just before (src/journal.stet). Printing the mark is only tested.
-- A correction withdraws approval from exactly those totals whose amounts it changes, and an approval is always for the total's present amount (src/month.stet).
-- A correction takes the figures that it's given and changes no others, except that a system never overrules a person, and an estimate only fills a gap. It's refused only if the expenses would be too large to add up, and then changes no figure or approval (src/month.stet).
+- A correction or a revision withdraws approval from exactly those totals whose amounts it changes, and an approval is always for the total's present amount (src/month.stet).
+- A correction takes the figures that it's given and changes no others, except that a system never overrules a person, and the plan's estimate only fills a gap. It's refused only if the expenses would be too large to add up, and then changes no figure or approval (src/month.stet).
+- A revision gives each named figure its new value and approver, and changes no other. It never replaces a real figure or fills a gap. What it revises stays an estimate, so every total that rests on it is marked. It's refused exactly when a named figure has no estimate in use or the expenses would be too large, and then changes nothing (src/month.stet). No command but `estimate` revises one (src/main.stet).
 - `close` takes a system's estimates from the plan only on being told that its cutoff has come. They're all of the ones that the plan approves for its figures, with the plan's values and approvers. No other command takes any from the plan (src/gather.stet, src/plan.stet, src/main.stet).
 - A system's reply gives only its own figures, and can't pass for a person's or an estimate (src/systems.stet).
 - A readable reply's uncounted names are exactly those that aren't null, aren't ignored and aren't the month's from that system (src/systems.stet). Noting them replaces that system's list, and changes no other list, total or approval (src/month.stet). That each reply's names are noted, saved and printed is only tested.
 - A book that knows its month is never read as another's, for a statement, for the journal or to start gathering (src/books.stet). That a change makes the same check, and that a book learns its month, are only tested.
 - Every cent is reported once: for each product line of each issued month, the amounts recorded as reported, plus its adjustment, equal its present total, unless it's waiting for one. An adjustment is waiting, marked and approved exactly as its line is, and is never 0.00 (src/adjustments.stet). An issue records as reported exactly its month's own totals and the adjustments that were due (src/issuing.stet). Finding the issued books and printing these amounts are only tested.
 - Given the issued months, a month is issued only if it's the first or the next, it's closed, and its product lines and each adjustment's line are approved (src/issuing.stet). That a month which is ready does get issued is only tested.
-- No correction, refresh or approval alters a book's issue, and no issue is saved over another (src/books.stet). That `statement` and `close` print the saved text is only tested.
+- No correction, revision, refresh or approval alters a book's issue, and no issue is saved over another (src/books.stet). That `statement` and `close` print the saved text is only tested.
 
 The proofs are about calls that return. They don't rule out a panic.
 
@@ -94,8 +98,9 @@ Only tested:
 - That a month begins with its plan's layout, and that each command hands the figures or estimates that it got to a correction, and saves the result in the book that it started with.
 - Which share gets an odd cent, the journal's postings and withdrawals, and the printed totals, marks, approvals and list of estimates. These are compared with a slow model, on generated firms (src/model.tests). The rest of the printed text is tested on the example.
 - The list of uncounted figures, after generated runs of `close` and `refresh`, and that all else equals a month that was never sent them (src/uncounted.tests).
-- The three sections from issued months, the carry lines and which months can be issued. These are compared with a slow model, over generated runs of corrections, approvals, issues and moved books (src/carrying.tests).
+- The three sections from issued months, the carry lines and which months can be issued. These are compared with a slow model, over generated runs of corrections, revisions, approvals, issues and moved books (src/carrying.tests).
 - Missing and damaged books, and that every cent is still reported once after crashes and simultaneous commands (src/issuing.tests).
 - That the largest amounts don't overflow, and that a saved month reads back, including one from the first version.
 - Timing: that a cutoff comes when it should, that figures are taken as they arrive, and that one which was ready in good time isn't estimated. Cutoffs, polls, reply times, timeouts and arrivals are generated (src/cutoffs.tests).
+- `estimate`'s messages and exit codes, and revising with crashes and simultaneous commands (src/revising.tests).
 - Running `close` again, beginning a month afresh, and surviving crashes and simultaneous commands (src/main.tests).
