@@ -71,31 +71,37 @@ A figure is *uncounted* if a system sends it, with any value but null, and the m
 
 ## What's proved, and what's tested
 
-Proved, for every firm and every run of corrections:
-- An accepted plan is laid out with the figures, departments and routes that it names. Each expense and each share is charged exactly once, where the plan sends it (src/plan.stet, src/layout.stet).
+These rules are proved for every firm and every run of corrections. The proofs cover what's worked out from figures that have been read. Reading them, handing them on, and saving and printing the results are only tested. The proofs don't rule out a panic.
+
+Totals and marks:
+- A plan that's accepted gives just the figures, departments and spreads that it names. Each expense and each share is charged exactly once, where the plan sends it (src/plan.stet, src/layout.stet).
 - Every spread adds up to its source amount, to the cent, and each share is less than a cent from its exact part by usage (src/account.stet).
 - No total is out of date. It's there as soon as its expenses and shares are, and it's their sum. A department is spread as soon as it has its total and its own usage figures, unless it has a cost and they're all zero. If its costs and usage stay the same, so does its spread (src/ledger.stet).
-- A month is closed exactly when it has every figure, or its estimate, and no department has a cost that nobody used. Its product lines then cost exactly the sum of the plan's expenses (src/ledger.stet). The list of what holds a month up is empty only then (src/statement.stet).
-- A department's or a product line's total is marked if and only if it rests on an estimate, however many steps away (src/ledger.stet).
-- A new approval in the journal is marked if and only if its total rests on an estimate, and a withdrawal if and only if it did just before (src/journal.stet). Printing the mark is only tested.
-- A correction or a revision withdraws approval from exactly those totals whose amounts it changes, and an approval is always for the total's present amount (src/month.stet).
-- A correction takes the figures that it's given and changes no others, except that a system never overrules a person, and the plan's estimate only fills a gap. It's refused only if the expenses would be too large to add up, and then changes no figure or approval (src/month.stet).
-- A revision gives each named figure its new value and approver, and changes no other. It never replaces a real figure or fills a gap. What it revises stays an estimate, so every total that rests on it is marked. It's refused exactly when a named figure has no estimate in use or the expenses would be too large, and then changes nothing (src/month.stet). No command but `estimate` revises one (src/main.stet).
-- `close` takes a system's estimates from the plan only on being told that its cutoff has come. They're all of the ones that the plan approves for its figures, with the plan's values and approvers. No other command takes any from the plan (src/gather.stet, src/plan.stet, src/main.stet).
-- A system's reply gives only its own figures, and can't pass for a person's or an estimate (src/systems.stet).
-- A readable reply's uncounted names are exactly those that aren't null, aren't ignored and aren't the month's from that system (src/systems.stet). Noting them replaces that system's list, and changes no other list, total or approval (src/month.stet). That each reply's names are noted, saved and printed is only tested.
-- A book that knows its month is never read as another's, for a statement, for the journal or to start gathering (src/books.stet). That a change makes the same check, and that a book learns its month, are only tested.
-- Every cent is reported once: for each product line of each issued month, the amounts recorded as reported, plus its adjustment, equal its present total, unless it's waiting for one. An adjustment is waiting, marked and approved exactly as its line is, and is never 0.00 (src/adjustments.stet). An issue records as reported exactly its month's own totals and the adjustments that were due (src/issuing.stet). Finding the issued books and printing these amounts are only tested.
-- Given the issued months, a month is issued only if it's the first or the next, it's closed, and its product lines and each adjustment's line are approved (src/issuing.stet). That a month which is ready does get issued is only tested.
-- No correction, revision, refresh or approval alters a book's issue, and no issue is saved over another (src/books.stet). That `statement` and `close` print the saved text is only tested.
+- A month is closed exactly when it has every figure, or its estimate, and no department has a cost that nobody used. Its product lines then cost exactly the sum of its expenses (src/ledger.stet). An open month always has a reason listed, and a closed one has none (src/statement.stet).
+- A department's or a product line's total is marked if and only if it rests on an estimate, the plan's or a revised one, however many steps away (src/ledger.stet). The marks under `Reconciliation` and `To report` are only tested.
+- A new approval in the journal is marked if and only if its total rests on an estimate, and a withdrawal if and only if it did just before (src/journal.stet).
 
-The proofs are about calls that return. They don't rule out a panic.
+Corrections and estimates:
+- A correction or a revision withdraws approval from exactly those totals whose amounts it changes, and an approval is always for the total's present amount (src/month.stet). In a `close`, each reply is a correction of its own, so two that cancel out still withdraw an approval.
+- A correction takes the figures that it's given and changes no others. But a system never replaces a figure that was entered by `correct`, and the plan's estimate only fills a gap. A correction of valid figures is refused only if the expenses would be too large to add up, and then changes no figure or approval (src/month.stet).
+- A revision gives each named estimate its new value and approver, keeps it an estimate, and changes no other figure. A revision with valid names and numbers is refused exactly when a named figure is real or has no value yet, or the expenses would be too large. It then changes nothing (src/month.stet). Only the code for `estimate` can revise one (src/main.stet).
+- `close` takes a system's estimates from the plan only once its timer says that the cutoff has come. It then offers all that the plan approves for that system, with the plan's values and approvers. No other command takes any from the plan (src/gather.stet, src/plan.stet, src/main.stet). That an estimated figure really was late isn't proved, and REVIEWS.md has a case where it wasn't.
+
+Replies:
+- A system's reply gives only its own figures, and they can't pass for a person's or for estimates (src/systems.stet).
+- A readable reply's uncounted names are exactly those that aren't null, aren't ignored and aren't taken from that system (src/systems.stet). Noting them replaces that system's list, and changes no other list, total or approval (src/month.stet).
+
+Books and issuing:
+- A book that knows its month is never read as another's when it's the month that `statement` or `journal` was asked for, or when gathering starts (src/books.stet). The same check is only tested for a change, for `close` of an issued month, and for the earlier months that adjustments come from. That an older book learns its month is only tested too.
+- Every cent is reported once: for each product line of each issued month, the amounts recorded as reported, plus its adjustment, equal its present total, unless it's waiting for one. An adjustment is waiting, marked and approved exactly as its line is, and is never 0.00 (src/adjustments.stet). An issue's record has exactly its month's own totals and the adjustments that were due (src/issuing.stet). Finding the issued books, adding up the rows under `To report` and saving the record are only tested.
+- Given the issued months that were found, a month is issued only if it's the first or the next, it's closed, and its product lines and each adjustment's line are approved (src/issuing.stet). That a month which is ready does get issued is only tested.
+- No correction, revision, refresh or approval alters an issued month's saved statement or its record of what was reported, and no issue is saved over another (src/books.stet). That `statement` and `close` print the saved text is only tested.
 
 Checked at run time: a saved month's routes, sums, proportions, marks and approvals, whenever it's read; that each figure in a correction is one of the month's, and of the right kind; and that the statement's two reconciliation rows agree. An issued statement's saved text and amounts aren't checked against each other, so an edit of those by hand goes unnoticed.
 
 Only tested:
 - Reading plans, replies and command lines, and which plans are accepted or refused.
-- That a month begins with its plan's layout, and that each command hands the figures or estimates that it got to a correction, and saves the result in the book that it started with.
+- That a month begins with its plan's layout, and that each command hands what it got to a correction, or for `estimate` to a revision, and saves the result in the book that it started with.
 - Which share gets an odd cent, the journal's postings and withdrawals, and the printed totals, marks, approvals and list of estimates. These are compared with a slow model, on generated firms (src/model.tests). The rest of the printed text is tested on the example.
 - The list of uncounted figures, after generated runs of `close` and `refresh`, and that all else equals a month that was never sent them (src/uncounted.tests).
 - The three sections from issued months, the carry lines and which months can be issued. These are compared with a slow model, over generated runs of corrections, revisions, approvals, issues and moved books (src/carrying.tests).
