@@ -1,8 +1,11 @@
 // Runs the real close with drawn cutoffs, polling, reply times and arrivals, and checks from the
 // journal when each figure was estimated and when it was taken. Times are in ms from the start.
+import io
 import sim
 import time
-import server/scenarios { FakeResponse, PeerRequest, Peers, peer_address, run_command }
+import server/scenarios {
+  FakeResponse, PeerRequest, Peers, peer_address, run_command, set_disk_fault, start_command, wait,
+}
 import ./main
 
 with scenarios
@@ -67,10 +70,12 @@ fn Timetable.plan_text(self) -> Text {
   text.replace("'", `"`)
 }
 
-// The systems send what's ready when they're asked, and note when each figure first gets there.
+// The systems send what's ready when they're asked. They note when that was, and when each figure
+// first gets there.
 shared type Systems {
   timetable: Timetable? = none,
   start: Moment = Moment.epoch(),
+  asked: Map<Int, List<Int>> = Map(),
   delivered: Map<Int, Int> = Map(),
   hung_until: Map<Int, Int> = Map(),
 }
@@ -81,6 +86,7 @@ Systems is Peers {
     system = request.peer.trim_prefix("s").to_int() else panic("the firm has no such system")
     timing = timetable.systems[system]
     (now, delay_ms) = ((Clock.now() - @start).ms(), timing.reply_ms())
+    @asked.get_or_insert(system, []).push(now)
     if timing.hang is some(hang) and now >= 500 * hang.from and not @hung_until.has(system) {
       @hung_until[system] = now + timing.timeout_ms()
       return FakeResponse { delay_ms: 60_000 }
@@ -112,6 +118,15 @@ fn time_of(journal: Str, line: Str) -> Int? {
   entry = try journal.split_text("\n\n").first_where(each => each.contains(line))
   at = time.parse(entry.cut('\n').0) else panic("an entry begins with its time")
   (at - Peers.start).ms()
+}
+
+// That's time for one request, and for either a second or the request that's under way. A request
+// that hangs is no excuse, if it has timed out by then.
+fn was_ready_in_good_time(timetable: Timetable, figure: Int) -> Bool {
+  timing = timetable.systems[figure % 3]
+  in_good_time = timing.cutoff_ms() - timing.reply_ms() - max(timing.reply_ms(), 1000) - tie_ms
+  timetable.figures[figure].is_ready_by(in_good_time)
+    and (Peers.hung_until.get(figure % 3) else 0) <= in_good_time
 }
 
 fn check_close(timetable: Timetable) {
@@ -150,12 +165,7 @@ fn check_close(timetable: Timetable) {
       }
 
       // A figure that was ready in good time is never treated as late, however rare the polls are.
-      // That's time for one request, and for either a second or the request that's under way. A
-      // request that hangs is no excuse, if it has timed out by then.
-      in_good_time = cutoff - timing.reply_ms() - max(timing.reply_ms(), 1000) - tie_ms
-      if due.is_ready_by(in_good_time) and (Peers.hung_until.get(at % 3) else 0) <= in_good_time {
-        expect taken is not none and estimated is none
-      }
+      if was_ready_in_good_time(timetable, at) { expect taken is not none and estimated is none }
 
       is_listed = outcome.stdout.cut_text("Estimates to correct").1
         ?.lines()
@@ -193,5 +203,64 @@ test "a figure that's ready between the last poll and the cutoff isn't estimated
     poll: 9,
     systems: [Timing { cutoff: 5, reply: 1 }; 3],
     figures: [Due { ready: 1, has_estimate: each(true, false) }; 6],
+  })
+}
+
+// ## Saves that are held up
+
+type Obstacle = locked_books | slow_disk | hung_disk
+data Holdup { obstacle: Obstacle, from: Step, steps: Step }
+
+fn hold_up(holdup: Holdup) {
+  wait(500ms * holdup.from)
+  length = 1s * (1 + holdup.steps)
+  match holdup.obstacle {
+    :locked_books => {
+      _lock = io.lock("books/")
+      wait(length)
+    }
+    :slow_disk => with_disk_fault(:slow(2s), length)
+    :hung_disk => with_disk_fault(:stalled("books"), length)
+  }
+}
+
+fn with_disk_fault(fault: scenarios.DiskFault, length: Duration) {
+  set_disk_fault(fault, optional: true)
+  wait(length)
+  set_disk_fault(:ok)
+}
+
+test "however saves are held up, each system is asked on time and every reply in time counts" (
+  timetable: Timetable,
+  holdup: Holdup,
+) {
+  sim.set_max_delay(0ms)
+  plan = timetable.plan_text()
+  scenarios.run(main.main, autostart: false, files: [("plan.json", plan)], () => {
+    Peers.timetable = timetable
+    Peers.start = Clock.now()
+    io.make_folders("books")
+    closing = start_command("close 2027-01")
+    hold_up(holdup)
+    expect closing.wait_for_exit(1m) is some(0 | 1)
+    journal = run_command("journal 2027-01").stdout
+
+    for system, times in Peers.asked {
+      timing = timetable.systems[system]
+      for at in 1..times.size {
+        is_hung = Peers.hung_until.get(system) == times[at - 1] + timing.timeout_ms()
+        request_ms = if is_hung { timing.timeout_ms() } else { timing.reply_ms() }
+        expect times[at] < times[at - 1] + request_ms + timetable.poll_ms() + tie_ms
+      }
+    }
+
+    for at in 0..timetable.figures.size {
+      cutoff = timetable.systems[at % 3].cutoff_ms()
+      beat_its_cutoff = Peers.delivered.get(at) is some(arrival) and arrival < cutoff - tie_ms
+      if beat_its_cutoff or was_ready_in_good_time(timetable, at) {
+        expect journal.count("figure f{at} ") == 1
+          and journal.contains("f{at} = {real_number(at)} (from its system)")
+      }
+    }
   })
 }
