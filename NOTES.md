@@ -17,11 +17,13 @@
 11. Every cent is reported once. For each product line, what the issued statements reported, plus the adjustments now due, equals the sum of its present totals in those months, even after a crash or with two people working at once.
 12. An issued statement never changes.
 13. A month is issued only if it's the first or the next, it's closed, and each of its product lines and each adjustment's line is approved.
+14. A running `close` never estimates a good figure that's ready for its last call, if the reply is readable and in time.
 
 ## Other rules
 - Next month's correction of an estimate goes into the old month. If that month isn't issued, its statement is restated and nothing is carried. If it is, the difference is an adjustment on the next month's statement.
 - A cutoff is a length of time for each system, counted from the start of each run of `close`.
 - A cutoff goes by when the reply arrives, so each system gets a last call. That's timed from its previous reply to arrive a second before the cutoff, or made at once if a request ran past that time and over a second is left. A figure that's ready only after that call may count as late. So does one whose request is still hanging at the cutoff, since no second one is sent beside it.
+- Polls, last calls and cutoffs keep their times however long saving or printing takes. A `close` that has fallen behind stops asking at the last cutoff, and posts every reply that it has had, in order, before it ends. While its progress isn't being read, it saves nothing more.
 - If a department has a cost and all of its usage figures are zero, its spread isn't guessed. The month stays open, or opens again, until a usage figure is corrected.
 - A second `close` takes each answer as a correction of its own, so that no branch waits. If two systems' changes cancel out in a total, it still loses its approval. Running `refresh` first avoids that.
 - A month that has begun keeps each figure's system, even if the plan moves the figure or renames the system. What the new system sends is uncounted. If the old one has left the plan, its figures are neither asked for nor estimated, and `refresh` says so.

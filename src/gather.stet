@@ -1,8 +1,7 @@
 // Gathers a month's figures from all of the systems at once.
 import io
-import queue
 import tasks
-import time { YearMonth }
+import ./asking { Arrivals, Inbox, next_events }
 import ./books { Saved, Shelf }
 import ./config { Config }
 import ./layout { Layout }
@@ -13,14 +12,6 @@ import ./statement
 import ./systems { Answer, System }
 
 // ## Closing
-// Each system has a task that asks it, and one that watches its cutoff. They report to a single
-// task, which does all the posting.
-
-type Event = answered(system: Text, answer: Answer) | cutoff(system: Text)
-
-shared port Events = queue.Queue<Event> { handle }
-
-fn events(take request: queue.Request<Event>) -> queue.Response<Event> { Events.handle(request) }
 
 // Returns once there's nothing left to wait for. Each answer is saved as it comes, so a run that's
 // stopped can simply be started again.
@@ -37,113 +28,56 @@ pub fn close(take shelf: Shelf, config: Config) -> Month {
 
   if month.ledger.is_closed() or book.issue is not none { return month }
 
-  with Events = queue.Queue<Event>.new(2 * config.systems.size) {
-    posted = tasks.cancel_when(
-      () => post_arrivals(shelf, config, month),
-      () => tasks.each_index(config.systems.size, at => {
-        system = config.systems[at]
-        _ = tasks.all(
-          () => keep_asking(system, shelf.period, layout, config.poll),
-          () => watch_cutoff(system),
-        )
-      }),
-    )
-
-    note_unposted(shelf) else posted
+  with Arrivals = Inbox() {
+    asking.during(shelf.period, config, () => post_arrivals(shelf, config, month))
   }
-}
-
-// Goes on past the cutoff, so that a late figure replaces its estimate if the month is still open.
-fn keep_asking(system: System, period: YearMonth, layout: Layout, poll: Duration) {
-  cutoff = Clock.monotonic() + system.cutoff
-  var previous: Answer? = none
-  loop {
-    asked = Clock.monotonic()
-    answer = system.ask(period, layout)
-    reply_time = Clock.monotonic() - asked
-
-    if previous != answer and not queue.put(events, :answered(system.name, answer)) { return }
-    previous = answer
-
-    pause = pause_before_asking(poll, reply_time, cutoff - Clock.monotonic())
-    if tasks.sleep(pause) is not :woke { return }
-  }
-}
-
-// How much slower than the one before it the last reply may be, and still beat the cutoff.
-const last_call_margin = 1s
-
-// A pause is cut short for a last call before the cutoff. Otherwise a figure that was ready in time
-// would count as late, only because nobody had asked for it. If the time for that call passed
-// during a request, there's no pause at all.
-fn pause_before_asking(poll: Duration, reply_time: Duration, until_cutoff: Duration) -> Duration {
-  if until_cutoff <= last_call_margin { return poll }
-
-  until_last_call = until_cutoff - reply_time - last_call_margin
-  min(poll, max(until_last_call, 0s))
-}
-
-test pause_before_asking {
-  5s, 200ms, 1m     => 5s
-  5s, 200ms, 3s     => 1800ms
-  5s, 200ms, 1200ms => 0s
-  5s, 30s, 4s       => 0s
-  5s, 200ms, 1s     => 5s
-  5s, 200ms, -1m    => 5s
-}
-
-fn watch_cutoff(system: System) {
-  if tasks.sleep(system.cutoff) is :woke { _ = queue.put(events, :cutoff(system.name)) }
 }
 
 fn post_arrivals(shelf: Shelf, config: Config, take month: Month) -> Month {
   // A system's estimates are only drawn on when its own cutoff has been announced.
   claim before Plan.estimates(_, late, _) {
-    last next_event returned :ok(:cutoff(announced)) and announced == late
+    last next_events returned some(events)
+      and any at, system in config.systems { system.name == late and events.has(:cutoff(at)) }
   }
 
+  layout = copy month.ledger.layout
   var before_cutoff = Set.of(config.systems.map(system => Text(system.name)))
-  var unheard = copy before_cutoff
-  while is_worth_waiting(month.ledger, before_cutoff, unheard) {
-    month = match next_event(config.poll) {
-      :ok(:answered(system, answer)) => {
-        unheard.swap_remove(system)
-        post(shelf, system, answer)
+  var heard = Map<Text, Answer>()
+  loop {
+    // What has come already is still posted.
+    if not is_worth_waiting(month.ledger, before_cutoff, heard) { asking.stop() }
+    events = next_events(config.poll) else return month
+
+    var news = List<(Text, Answer)>()
+    for event in events {
+      match event {
+        :replied(at, fetched) => {
+          system = config.systems[at]
+          answer = system.read(fetched, shelf.period, layout)
+          if heard.get(system.name) != answer { news.push((system.name, answer)) }
+          heard[system.name] = answer
+        }
+        :cutoff(at) => {
+          name = config.systems[at].name
+          before_cutoff.swap_remove(name)
+          news.push((name, Answer { offers: config.plan.estimates(name, layout) }))
+        }
       }
-      :ok(:cutoff(system)) => {
-        before_cutoff.swap_remove(system)
-        post(shelf, system, Answer { offers: config.plan.estimates(system, month.ledger.layout) })
-      }
-      // All is quiet, but someone may have entered a figure by hand.
-      :not_yet => shelf.read().month
-      :done => panic("nothing closes the queue")
     }
+
+    // All is quiet, but someone may have entered a figure by hand.
+    if news.is_empty() { month = shelf.read().month }
+    for (system, answer) in news { month = post(shelf, system, answer) }
   }
-
-  month
-}
-
-// Replies that weren't waited for may have come during the last save. They're too late to be
-// posted, but are still their systems' latest. Returns none if there weren't any.
-fn note_unposted(shelf: Shelf) -> Month? {
-  latest = queue.drain(events).filter_map(event => {
-    if event is :answered(_, answer) { answer.uncounted } else { none }
-  })
-
-  if latest.is_empty() { none } else { save(shelf, [], latest).month }
-}
-
-fn next_event(patience: Duration) -> tasks.Next<Event> {
-  tasks.limit_waits(patience, () => queue.pop(events))
 }
 
 // A system is waited for until its cutoff, if it owes a figure. So is one that hasn't been heard in
 // this run, even if the month has all it needs, since it may replace what an earlier run saved.
-fn is_worth_waiting(ledger: Ledger, before_cutoff: Set<Text>, unheard: Set<Text>) -> Bool {
+fn is_worth_waiting(ledger: Ledger, before_cutoff: Set<Text>, heard: Map<Text, Answer>) -> Bool {
   for at, figure in ledger.layout.figures {
     if not before_cutoff.has(figure.system) { continue }
     held = ledger.readings[at] else return true
-    if unheard.has(figure.system) and held.origin is not :hand(_) { return true }
+    if not heard.has(figure.system) and held.origin is not :hand(_) { return true }
   }
 
   false

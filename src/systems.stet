@@ -19,7 +19,23 @@ pub data Answer {
 // Each number is read by itself, so that a bad one doesn't spoil the rest.
 data Reply is Json { month: YearMonth, figures: Map<Text, json.RawJson> }
 
+// What came of one request, before it's read.
+pub type Fetched = body(List<u8>) | problem(Text)
+
 pub fn System.ask(self, period: YearMonth, layout: Layout) -> Answer {
+  @read(@fetch(period), period, layout)
+}
+
+pub fn System.fetch(self, period: YearMonth) -> Fetched {
+  response = @api.get("/{period}.json") catch e {
+    if e.cause is :missing { return :problem("it has no figures for {period} (404)") }
+    return :problem(e.operator_message())
+  }
+
+  :body(response.body)
+}
+
+pub fn System.read(self, fetched: Fetched, period: YearMonth, layout: Layout) -> Answer {
   // A system speaks only for its own figures, and can't pass for a person or an estimate.
   claim every offer in result.offers {
     offer.suits(layout)
@@ -27,12 +43,10 @@ pub fn System.ask(self, period: YearMonth, layout: Layout) -> Answer {
       and offer.reading.origin is :system
   }
 
-  response = @api.get("/{period}.json") catch e {
-    if e.cause is :missing { return failed("it has no figures for {period} (404)") }
-    return failed(e.operator_message())
+  match fetched {
+    :body(body) => read_reply(body, self, period, layout)
+    :problem(problem) => failed(problem)
   }
-
-  read_reply(response.body, self, period, layout)
 }
 
 fn failed(take problem: Text) -> Answer { Answer { problems: [problem] } }

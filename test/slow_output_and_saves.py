@@ -3,6 +3,7 @@
 # expense goes to pumps, the plan polls every second, and every cutoff is 10 seconds.
 import collections
 import concurrent.futures
+import contextlib
 import http.server
 import json
 import os
@@ -24,10 +25,11 @@ class Systems(http.server.BaseHTTPRequestHandler):
         asked[firm][system].append(now)
         figures = {bill.name: bill.amount for bill in firms[firm][system] if bill.ready <= now}
         body = json.dumps({"month": "2027-01", "figures": figures}).encode()
-        self.send_response(200)
-        self.send_header("Content-Length", str(len(body)))
-        self.end_headers()
-        self.wfile.write(body)
+        with contextlib.suppress(ConnectionError):  # A close hangs up once it has every figure.
+            self.send_response(200)
+            self.send_header("Content-Length", str(len(body)))
+            self.end_headers()
+            self.wfile.write(body)
 
     def log_message(self, *_):
         pass
