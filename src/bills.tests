@@ -93,3 +93,23 @@ test "a close goes on asking while the books are locked" {
     expect closing.stdout().count("due from") == if is_last_sent { 0 } else { 1 }
   })
 }
+
+test "replies that wait for the books are saved together, but each is a correction of its own" {
+  sendings: List<Sending> = [
+    Sending { amount: "930.00" },
+    Sending { from: 1500ms, amount: "940.00" },
+    Sending { from: 2500ms, amount: "950.00" },
+  ]
+  with_bills([Bill { name: "gas", system: "utility", estimate: "900.00", sendings }], () => {
+    io.make_folders("books")
+    stalled_issue = io.lock("books/")
+    closing = start_command("close 2027-01")
+    wait(5s)
+    _ = take stalled_issue
+
+    expect closing.wait_for_exit(1s) == 0 and pumps(closing.stdout()) == "950.00"
+    entries = run_command("journal 2027-01").stdout.split_text("\n\n")
+    expect entries.map(entry => Text(entry.lines()[1]))
+      == sendings.map(each => "figure gas = {each.amount} (from its system)")
+  })
+}

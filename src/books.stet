@@ -1,5 +1,5 @@
-// Keeps each month in a file, BOOKS/YYYY-MM/book.json. All changes go through `Shelf.change`,
-// except for the one that issues the month.
+// Keeps each month in a file, BOOKS/YYYY-MM/book.json. All changes go through
+// `Shelf.change_in_steps`, except for the one that issues the month.
 import error
 import io
 import json { Json }
@@ -69,31 +69,48 @@ pub fn Shelf.read(self) -> Book {
   @decode(io.read(@file()) catch io.Error { reason: :missing, .. } { fail @not_begun() })
 }
 
-// Saves a change together with its journal entry, or neither. Runs take turns, and each starts from
-// what the last one saved.
 pub fn Shelf.change<E>(self, apply: pure fn(edit Month) fails E) -> Saved {
+  (month, done) = @change_in_steps(1, (edit month, _) => apply(edit month))
+  Saved { month, changes: done[0].changes }
+}
+
+// What one step of a change returned, and what it changed.
+pub data Done<R> { outcome: R, changes: List<Change> }
+
+// Saves all the steps, each with its own journal entry, or none of them. Runs take turns, and each
+// starts from what the last one saved.
+pub fn Shelf.change_in_steps<R: Copy + Owned, E>(
+  self,
+  count: Size,
+  apply: pure fn(edit Month, Size) -> R fails E,
+) -> (Month, List<Done<R>>) {
   // No change touches a book's issue.
   claim before json.encode<Book>(saving) {
     last Shelf.decode returned loaded and saving.issue == loaded.issue
   }
 
   _turn = @lock_books(shared: true)
-  var saved: Saved? = none
+  var saved: (Month, List<Done<R>>)? = none
   io.update(@file(), contents => {
     var book = @decode(contents else fail @not_begun())
-    was = copy book.month
-    apply(edit book.month)
+    var done = List<Done<R>>(), has_changed = false
+    for step in 0..count {
+      was = copy book.month
+      outcome = apply(edit book.month, step)
+      has_changed = has_changed or book.month != was
+      changes = journal.changes(was, book.month)
+      if not changes.is_empty() { book.journal.push(Entry { at: Clock.now(), changes }) }
+      done.push(Done { outcome, changes })
+    }
 
-    if book.month == was and contents is some(unchanged) {
-      saved = Saved { month: book.month, changes: [] }
+    if not has_changed and contents is some(unchanged) {
+      saved = (book.month, done)
       return copy unchanged
     }
 
     book.period = @period
-    changes = journal.changes(was, book.month)
-    if not changes.is_empty() { book.journal.push(Entry { at: Clock.now(), changes }) }
     encoded = json.encode(book).into_bytes()
-    saved = Saved { month: book.month, changes }
+    saved = (book.month, done)
     encoded
   }) catch io.Error { reason: :missing, .. } {
     fail @not_begun()

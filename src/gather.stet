@@ -65,9 +65,8 @@ fn post_arrivals(shelf: Shelf, config: Config, take month: Month) -> Month {
       }
     }
 
-    // All is quiet, but someone may have entered a figure by hand.
-    if news.is_empty() { month = shelf.read().month }
-    for (system, answer) in news { month = post(shelf, system, answer) }
+    // Even if all is quiet, someone may have entered a figure by hand.
+    month = if news.is_empty() { shelf.read().month } else { post(shelf, news) }
   }
 }
 
@@ -83,17 +82,26 @@ fn is_worth_waiting(ledger: Ledger, before_cutoff: Set<Text>, heard: Map<Text, A
   false
 }
 
-fn post(shelf: Shelf, system: Str, answer: Answer) -> Month {
-  for problem in answer.problems { tell(system, problem) }
-
-  latest: List<Uncounted> = if answer.uncounted is some(names) { [names] } else { [] }
-  saved = save(shelf, answer.offers, latest) catch TooLarge(refusal) {
-    tell(system, "{refusal.text()}")
-    return shelf.read().month
+// Each answer is a correction of its own. They're saved together, or a close that had fallen behind
+// would rewrite its whole book for each.
+fn post(shelf: Shelf, news: [(Text, Answer)]) -> Month {
+  for (system, answer) in news {
+    for problem in answer.problems { tell(system, problem) }
   }
 
-  for change in saved.changes { tell(system, change.line()) }
-  saved.month
+  (saved, done) = shelf.change_in_steps(news.size, (edit month, step) => {
+    answer = news[step].1
+    if answer.uncounted is some(names) { month.note_uncounted(names) }
+    month.record(answer.offers) catch refusal { return some(refusal) }
+    none
+  })
+
+  for step, (system, _) in news {
+    if done[step].outcome is some(refusal) { tell(system, "{refusal.text()}") }
+    for change in done[step].changes { tell(system, change.line()) }
+  }
+
+  saved
 }
 
 // Saves the offers as one correction. The uncounted names are kept even if that's refused.

@@ -21,7 +21,7 @@ import ./statement
 claim never uses files except [
   files.read,
   Shelf.begin,
-  Shelf.change,
+  Shelf.change_in_steps,
   Shelf.issue,
   Shelf.lock_books,
   Shelf.lock_for_gathering,
