@@ -7,6 +7,7 @@ import server/scenarios {
 }
 import ./issuing { rows }
 import ./main
+import ./office { printed, refusal }
 
 with scenarios
 
@@ -112,4 +113,74 @@ test "replies that wait for the books are saved together, but each is a correcti
     expect entries.map(entry => Text(entry.lines()[1]))
       == sendings.map(each => "figure gas = {each.amount} (from its system)")
   })
+}
+
+// ## Amounts that are too large to add up
+
+const most = "92233720368547758.07"
+
+fn sent_bill(name: Str, system: Str, estimate: Text?, amount: Str, from: Duration = 0s) -> Bill {
+  Bill { name, system, estimate, sendings: [Sending { from, amount }] }
+}
+
+fn gas_and_oil(gas: Str, oil: Str) -> List<Bill> {
+  [sent_bill("gas", "utility", "900.00", gas), sent_bill("oil", "utility", "5.00", oil)]
+}
+
+const oil_is_too_large = "utility: oil is too large to add up with the other expenses\n"
+
+test "one absurd amount doesn't spoil the rest, in a close or a refresh" {
+  with_bills(gas_and_oil("930.00", most), () => {
+    closed = run_command("close 2027-01")
+    expect closed.exit_code == 0 and pumps(closed.stdout) == "935.00 *"
+    expect closed.stdout.ends_with("one)\n  oil  5.00  due from utility  approved by Ruth\n")
+    expect closed.stderr.count(oil_is_too_large) == 1
+
+    Peers.bills = gas_and_oil("940.00", most)
+    refreshed = run_command("refresh 2027-01")
+    expect refreshed.exit_code == 1 and refreshed.stderr == oil_is_too_large
+    expect pumps(printed("statement 2027-01")) == "945.00 *"
+
+    Peers.bills = gas_and_oil("940.00", "6.00")
+    _ = printed("refresh 2027-01")
+    expect pumps(printed("statement 2027-01")) == "946.00"
+  })
+}
+
+test "of two amounts that are as large as each other, the one declared later is left out" {
+  with_bills(gas_and_oil("50000000000000000.00", "-50000000000000000.00"), () => {
+    closed = printed("close 2027-01")
+    expect pumps(closed) == "50000000000000005.00 *"
+    expect closed.ends_with("one)\n  oil  5.00  due from utility  approved by Ruth\n")
+  })
+}
+
+test "a bill that was left out isn't estimated if there's room for it by its cutoff" {
+  var oil = sent_bill("oil", "utility", "5.00", most)
+  oil.sendings.push(Sending { from: 3s, amount: "6.00" })
+  with_bills([oil, sent_bill("vans", "works", "450.00", "500.00", from: 1s)], () => {
+    closed = run_command("close 2027-01")
+    expect closed.exit_code == 0 and pumps(closed.stdout) == "506.00"
+    expect not closed.stderr.contains("estimate")
+  })
+}
+
+test "a person's figures are still refused whole" {
+  with_bills(gas_and_oil("null", "null"), () => {
+    closed = printed("close 2027-01")
+    expect run_command("{each("correct", "estimate")} 2027-01 gas=930.00 oil={most} --by Tom")
+      == refusal("the expenses are too large to add up")
+    expect printed("statement 2027-01") == closed
+  })
+}
+
+test "a system's estimates from the plan are still refused whole" {
+  with_bills(
+    [sent_bill("gas", "utility", "900.00", "null"), sent_bill("oil", "utility", most, "null")],
+    () => {
+      closed = run_command("close 2027-01")
+      expect closed.exit_code == 1 and closed.stdout.count("hasn't come from utility") == 2
+      expect closed.stderr == "utility: the expenses are too large to add up\n"
+    },
+  )
 }
