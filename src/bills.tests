@@ -1,10 +1,12 @@
 // Runs the real main at a firm whose expenses all go to pumps, and which polls every second, to
 // check that a good bill which comes in time is never estimated.
+import arrays
 import io
 import server/scenarios {
   CommandResult, FakeResponse, PeerRequest, Peers, peer_address, run_command, start_command, wait,
   write_file,
 }
+import ./account { Money }
 import ./issuing { rows }
 import ./main
 import ./office { printed, refusal }
@@ -183,4 +185,84 @@ test "a system's estimates from the plan are still refused whole" {
       expect closed.stderr == "utility: the expenses are too large to add up\n"
     },
   )
+}
+
+// Four expenses come from two systems by turns. Each is estimated at 0.00, which always fits.
+table Amount  | cents: Int? {
+  nothing     | none
+  zero        | 0
+  ordinary    | 93000
+  credit      | -93000
+  a_third     | 3_000_000_000_000_000_000
+  over_half   | 5_000_000_000_000_000_000
+  huge_credit | -5_000_000_000_000_000_000
+  largest     | Int.max_value()
+}
+
+fn drawn_bills(amounts: [Amount; 4]) -> List<Bill> {
+  List.filled_by(4, at => {
+    amount = amounts[at].cents.map(cents => Money.units(cents).text()) else "null"
+    sent_bill("b{at}", "s{at % 2}", "0.00", amount)
+  })
+}
+
+// The slow model. It takes the amounts into `held`, where none is an estimate, and returns the
+// names that it left out.
+fn take_what_fits(edit held: [Int?; 4], amounts: [Amount; 4], by_hand: Int?) -> List<Text> {
+  var sent = arrays.map(amounts, amount => amount.cents), left_out = List<Text>()
+  if by_hand is some(at) { sent[at] = none }
+  loop {
+    var all: i128 = 0, largest: Int? = none
+    for at in 0..4 {
+      all += (sent[at] else held[at] else 0).abs()
+      cents = sent[at] else continue
+      if cents == (held[at] else 0) { continue }
+      if largest is not some(other) or cents.abs() >= (sent[other] else 0).abs() { largest = at }
+    }
+
+    if all <= Int.max_value() { break }
+    at = largest else panic("what the month held could be added up")
+    sent[at] = none
+    left_out.push("b{at}")
+  }
+
+  for at in 0..4 { held[at] = sent[at] else held[at] }
+  left_out.sorted()
+}
+
+fn expect_month(held: [Int?; 4], left_out: [Text], outcome: CommandResult) {
+  named = outcome.stderr.lines().filter(line => line.contains("too large"))
+  expect named.map(line => Text(line.words().get(1) else "")).sorted() == left_out
+  expect rows(printed("statement 2027-01"), "Product lines")[1..] == List.filled_by(4, at => {
+    "b{at} {Money.units(held[at] else 0)}{if held[at] is none { " *" } else { "" }}"
+  })
+}
+
+test "whatever systems send, just the largest changed expenses are left out" (
+  at_close: [Amount; 2],
+  is_first_by_hand: Bool,
+  refreshes: [[Amount; 4]; 3],
+) {
+  first: [Amount; 4] = [at_close[0], :nothing, at_close[1], :nothing]
+  with_bills(drawn_bills(first), cutoff: 1s, () => {
+    var held: [Int?; 4] = [none; 4], by_hand: Int? = none
+    closed = run_command("close 2027-01")
+    left_at_close = take_what_fits(edit held, first, by_hand)
+    expect_month(held, left_at_close, closed)
+    expect closed.exit_code == 0
+
+    if is_first_by_hand {
+      _ = printed("correct 2027-01 b0=0 --by Tom")
+      held[0] = 0
+      by_hand = 0
+    }
+
+    for amounts in refreshes {
+      Peers.bills = drawn_bills(amounts)
+      refreshed = run_command("refresh 2027-01")
+      left_out = take_what_fits(edit held, amounts, by_hand)
+      expect_month(held, left_out, refreshed)
+      expect refreshed.exit_code == if left_out.is_empty() { 0 } else { 1 }
+    }
+  })
 }
