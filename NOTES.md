@@ -44,7 +44,9 @@
 - A month keeps the figures and spreads that the plan had when it began. Addresses, cutoffs, ignored names and estimates come from the present plan. To begin a month afresh, move its folder out of books/. A `close` or `refresh` that's under way then fails, and saves nothing in the new month. Books from before there were ids are told apart only by their figures and spreads.
 - An older book learns its month from any change to its figures, approvals or uncounted names. A command that changes none of those leaves it as it was.
 - A saved month whose routes, sums, proportions, marks or approvals don't agree is refused as damaged, by every command.
-- A whole correction is refused if a month's expenses and credits together wouldn't fit in a signed 64-bit count of cents. During `close`, that reply's figures then count as missing until the reply changes or `close` is run again. The uncounted names in a refused reply are still kept.
+- An expense that a system sends counts as changed if its amount isn't the one that the month has, and the figure wasn't entered by `correct`. One that's already in the month isn't put out to make room, so an absurd amount that fits when it comes can keep out later ones until it's corrected.
+- During `close`, an expense that was left out as too large is tried again when its system's reply changes, and at its cutoff.
+- If a system's estimates from the plan are too large to add up, none of them is used.
 - Uncounted names are sorted as they were sent, before any quoting. A system that leaves the plan keeps its last ones.
 - A reply of over 16 MB is refused, and a redirect isn't followed.
 - `close` of an issued month needs no plan, and exits 0 even if a correction has opened the month again. It still names the month's present uncounted figures on standard error.

@@ -67,6 +67,8 @@ A system answers `GET URL/2027-01.json` with the figures that it has ready, and 
 
     {"month": "2027-01", "figures": {"fitters": 2700.00, "hours-pumps": 200}}
 
+A month's expenses and credits together, ignoring their signs, can come to 92233720368547758.07 at most. When what systems send is too large to add up, the largest changed expense is left out, ignoring its sign, until the rest fit. In a tie, it's the one declared later. Each is treated like any other bad number: standard error names it, the figure keeps whatever it had, and `refresh` exits 1. `correct` and `estimate` refuse the whole command instead.
+
 A figure is *uncounted* if a system sends it, with any value but null, and the month doesn't take that name from that system. The month keeps the uncounted names from each system's latest readable reply. The statement lists them last, under `Sent but not counted`, and `close` and `refresh` name them on standard error as they finish. A name that a plan wouldn't allow is printed as a JSON string. They change no total, approval, journal line or exit code, and don't hold a month open.
 
 ## What's proved, and what's tested

@@ -4,6 +4,7 @@ import tasks
 import ./asking { Arrivals, Inbox, next_events }
 import ./books { Saved, Shelf }
 import ./config { Config }
+import ./delivery { Delivery }
 import ./layout { Layout }
 import ./ledger { Ledger }
 import ./month { Month, Offer, TooLarge, Uncounted }
@@ -48,19 +49,26 @@ fn post_arrivals(shelf: Shelf, config: Config, take month: Month) -> Month {
     if not is_worth_waiting(month.ledger, before_cutoff, heard) { asking.stop() }
     events = next_events(config.poll) else return month
 
-    var news = List<(Text, Answer)>()
+    var news = List<News>()
     for event in events {
       match event {
         :replied(at, fetched) => {
           system = config.systems[at]
           answer = system.read(fetched, shelf.period, layout)
-          if heard.get(system.name) != answer { news.push((system.name, answer)) }
+          if heard.get(system.name) == answer { continue }
+
+          for problem in answer.problems { tell(system.name, problem) }
+          news.push(News { source: system.name, delivery: delivery_of([answer]) })
           heard[system.name] = answer
         }
         :cutoff(at) => {
           name = config.systems[at].name
           before_cutoff.swap_remove(name)
-          news.push((name, Answer { offers: config.plan.estimates(name, layout) }))
+
+          // A figure that was left out gets another try, since there may be room for it by now.
+          sent = heard.get(name)?.offers else []
+          delivery = Delivery { sent, estimates: config.plan.estimates(name, layout) }
+          news.push(News { source: name, delivery, is_retry: true })
         }
       }
     }
@@ -82,40 +90,22 @@ fn is_worth_waiting(ledger: Ledger, before_cutoff: Set<Text>, heard: Map<Text, A
   false
 }
 
-// Each answer is a correction of its own. They're saved together, or a close that had fallen behind
-// would rewrite its whole book for each.
-fn post(shelf: Shelf, news: [(Text, Answer)]) -> Month {
-  for (system, answer) in news {
-    for problem in answer.problems { tell(system, problem) }
-  }
+data News { source: Text, delivery: Delivery, is_retry: Bool = false }
 
-  (saved, done) = shelf.change_in_steps(news.size, (edit month, step) => {
-    answer = news[step].1
-    if answer.uncounted is some(names) { month.note_uncounted(names) }
-    month.record(answer.offers) catch refusal { return some(refusal) }
-    none
-  })
+// Each piece of news is a correction of its own. They're saved together, or a close that had fallen
+// behind would rewrite its whole book for each.
+fn post(shelf: Shelf, news: [News]) -> Month {
+  (saved, done) =
+    shelf.change_in_steps(news.size, (edit month, step) => news[step].delivery.post(edit month))
 
-  for step, (system, _) in news {
-    if done[step].outcome is some(refusal) { tell(system, "{refusal.text()}") }
-    for change in done[step].changes { tell(system, change.line()) }
+  for step, each in news {
+    refused = done[step].outcome
+    if not each.is_retry { tell_left_out(refused.figures, saved.ledger.layout) }
+    if refused.estimates is some(refusal) { tell(each.source, "{refusal.text()}") }
+    for change in done[step].changes { tell(each.source, change.line()) }
   }
 
   saved
-}
-
-// Saves the offers as one correction. The uncounted names are kept even if that's refused.
-fn save(shelf: Shelf, offers: [Offer], latest: [Uncounted]) -> Saved {
-  shelf.change((edit month) => {
-    for uncounted in latest { month.note_uncounted(uncounted) }
-    month.record(offers)
-  }) catch TooLarge(refusal) {
-    _ = shelf.change((edit month) => {
-      for uncounted in latest { month.note_uncounted(uncounted) }
-    })
-
-    fail refusal
-  }
 }
 
 // ## Late corrections
@@ -138,18 +128,24 @@ pub fn refresh(take shelf: Shelf, systems: [System]) -> Refreshed {
     for problem in answer.problems { tell(systems[at].name, problem) }
   }
 
-  offers = answers.flat_map(answer => answer.offers)
-  latest = answers.filter_map(answer => answer.uncounted)
-  saved = save(shelf, offers, latest) catch TooLarge(refusal) {
-    tell_uncounted(shelf.read().month)
-    fail refusal
+  delivery = delivery_of(answers)
+  (month, done) = shelf.change_in_steps(1, (edit month, _) => delivery.post(edit month))
+  left_out = done[0].outcome.figures
+  tell_left_out(left_out, layout)
+  tell_overruled(delivery.sent, month.ledger)
+  tell_uncounted(month)
+
+  had_problems = not lost.is_empty()
+    or not left_out.is_empty()
+    or answers.any(answer => not answer.problems.is_empty())
+  Refreshed { saved: Saved { month, changes: done[0].changes }, had_problems }
+}
+
+fn delivery_of(answers: [Answer]) -> Delivery {
+  Delivery {
+    sent: answers.flat_map(answer => answer.offers),
+    uncounted: answers.filter_map(answer => answer.uncounted),
   }
-
-  tell_overruled(offers, saved.month.ledger)
-  tell_uncounted(saved.month)
-
-  had_problems = not lost.is_empty() or answers.any(answer => not answer.problems.is_empty())
-  Refreshed { saved, had_problems }
 }
 
 fn unlisted_systems(layout: Layout, systems: [System]) -> Set<Text> {
@@ -160,12 +156,20 @@ fn unlisted_systems(layout: Layout, systems: [System]) -> Set<Text> {
 fn tell_overruled(offers: [Offer], ledger: Ledger) {
   for offer in offers {
     figure = ledger.layout.figures[offer.figure]
-    if ledger.readings[offer.figure] is some(held) and held.value != offer.reading.value {
+    held = ledger.readings[offer.figure] else continue
+    if held.origin is :hand(_) and held.value != offer.reading.value {
       tell(
         figure.system,
         "it has {figure.name} at {offer.reading.value.number()}, but {held.describe()} stands",
       )
     }
+  }
+}
+
+fn tell_left_out(figures: [Size], layout: Layout) {
+  for at in figures {
+    figure = layout.figures[at]
+    tell(figure.system, "{figure.name} is too large to add up with the other expenses")
   }
 }
 

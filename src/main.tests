@@ -196,7 +196,9 @@ test "a figure that's too large to add up counts as missing" {
     Peers.ready["works"] = "vans=92233720368547758.07 castings=1"
     outcome = run_command("close 2027-01")
     expect outcome.exit_code == 1
-    expect outcome.stderr.contains("works: the expenses are too large to add up\n")
+    expect outcome.stderr.contains("works: vans is too large to add up with the other expenses\n")
+    expect outcome.stdout.contains("vans hasn't come")
+      and not outcome.stdout.contains("castings hasn't come")
   })
 }
 

@@ -1,5 +1,5 @@
 // One month's ledger, the approvals of its totals, and the names of figures that it doesn't count.
-// Figures only change through `record` and `revise`.
+// Figures only change through `record`, `record_what_fits` and `revise`.
 import json { Json }
 import ./account { Cost, Money }
 import ./layout { Figure, Layout, Name }
@@ -133,6 +133,21 @@ pub fn Month.record(edit self, offers: [Offer]) {
     }
   }
 
+  @rework(@readings_after(offers))
+}
+
+// Takes what systems have sent as one correction, like `record`. If it's too large to add up, this
+// leaves out the largest changed expenses until the rest fit, and returns those figures.
+pub fn Month.record_what_fits(edit self, offers: [Offer]) -> List<Size> {
+  require offers.all(offer => offer.suits(@ledger.layout))
+
+  var readings = @readings_after(offers)
+  left_out = leave_out_largest(edit readings, @ledger.readings)
+  @rework(readings)
+  left_out
+}
+
+fn Month.readings_after(self, offers: [Offer]) -> List<Reading?> {
   var readings = @ledger.readings
   for at, offer in offers {
     invariant every figure, was in @ledger.readings {
@@ -148,7 +163,25 @@ pub fn Month.record(edit self, offers: [Offer]) {
 
   // Taking the offers one by one leaves each figure with the reading that ranks highest.
   prove readings == corrected(@ledger.readings, offers)
-  @rework(readings)
+  readings
+}
+
+// Gives figures back what they held until the readings can be added up, and returns which.
+fn leave_out_largest(edit readings: List<Reading?>, held: [Reading?]) -> List<Size> {
+  var cents = total_size(readings), changed = List<Size>(), left_out = List<Size>()
+  for figure, reading in readings {
+    if as_cost(reading)?.amount != as_cost(held[figure])?.amount { changed.push(figure) }
+  }
+
+  changed.sort_by(figure => (size_of(readings[figure]), figure))
+  for figure in reverse changed {
+    if cents <= Int.max_value() { break }
+    cents += size_of(held[figure]) - size_of(readings[figure])
+    readings[figure] = held[figure]
+    left_out.push(figure)
+  }
+
+  left_out
 }
 
 // Puts new estimates in place of ones that are in use, as one correction.
@@ -252,13 +285,19 @@ spec fn is_kept(was: Reading?, now: Reading?) -> Bool {
 fn can_be_added_up(readings: [Reading?]) -> Bool {
   claim result == not is_too_large(readings)
 
-  var cents: i128 = 0
-  for reading in readings {
-    cost = as_cost(reading) else continue
-    cents += i128(cost.amount.units).abs()
-  }
+  total_size(readings) <= Int.max_value()
+}
 
-  cents <= Int.max_value()
+fn total_size(readings: [Reading?]) -> i128 {
+  var cents: i128 = 0
+  for reading in readings { cents += size_of(reading) }
+  cents
+}
+
+// An expense's cents, ignoring its sign.
+fn size_of(reading: Reading?) -> i128 {
+  cost = as_cost(reading) else return 0
+  i128(cost.amount.units).abs()
 }
 
 // `seen` is the amount that the approver looked at, which a correction may have changed since.
