@@ -3,8 +3,8 @@
 import arrays
 import io
 import server/scenarios {
-  CommandResult, FakeResponse, PeerRequest, Peers, peer_address, run_command, start_command, wait,
-  write_file,
+  CommandResult, FakeResponse, HostProcess, PeerRequest, Peers, peer_address, run_command,
+  start_command, wait, write_file,
 }
 import ./account { Money }
 import ./issuing { rows }
@@ -264,5 +264,62 @@ test "whatever systems send, just the largest changed expenses are left out" (
       expect_month(held, left_out, refreshed)
       expect refreshed.exit_code == if left_out.is_empty() { 0 } else { 1 }
     }
+  })
+}
+
+// ## A backup that's put back
+
+const book: Path = "books/2027-01/book.json"
+
+// Starts a close, copies its book at one time, and puts the copy back at another.
+fn close_with_backup(copied: Duration, put_back: Duration) -> HostProcess {
+  closing = start_command("close 2027-01")
+  wait(copied)
+  backup = io.read(book)
+  wait(put_back - copied)
+  io.save(book, backup)
+  closing
+}
+
+test "a bill that a backup undoes is taken again" {
+  gas = sent_bill("gas", "utility", each(some(Text("900.00")), none), "930.00", from: 1500ms)
+  with_bills([gas, sent_bill("vans", "works", none, "500.00", from: 5500ms)], () => {
+    closing = close_with_backup(1s, 3s)
+    wait(2s)
+    expect rows(printed("statement 2027-01"), "Product lines").has("gas 930.00")
+    expect closing.wait_for_exit(2s) == 0 and pumps(closing.stdout()) == "1430.00"
+    expect printed("statement 2027-01") == closing.stdout()
+  })
+}
+
+test "a bill that a backup undoes is taken again before an absurd amount can take its room" {
+  var gas = sent_bill("gas", "utility", "900.00", "930.00", from: 1500ms)
+  gas.sendings.push(Sending { from: 2500ms, amount: each("null", most) })
+  oil = sent_bill("oil", "works", "5.00", most, from: each(2500ms, 3500ms))
+  with_bills([oil, gas], () => {
+    closing = close_with_backup(1s, each(3900ms, 9900ms))
+    expect closing.wait_for_exit(10s) == 0 and pumps(closing.stdout()) == "935.00 *"
+  })
+}
+
+test "a backup undoes a mistaken correction, and the bill that it overruled is taken" {
+  gas = sent_bill("gas", "utility", "900.00", "930.00", from: 1500ms)
+  with_bills([gas, sent_bill("vans", "works", none, "500.00", from: 5500ms)], () => {
+    closing = start_command("close 2027-01")
+    wait(500ms)
+    backup = io.read(book)
+    _ = run_command("correct 2027-01 gas=1.00 --by Tom")
+    wait(3s)
+    io.save(book, backup)
+    expect closing.wait_for_exit(3s) == 0 and pumps(closing.stdout()) == "1430.00"
+  })
+}
+
+test "the uncounted names that a backup undoes are listed again" {
+  with_bills([sent_bill("vans", "works", "450.00", "null")], () => {
+    Peers.bills.push(sent_bill("tea", "works", none, "3.00", from: 1500ms))
+    closing = close_with_backup(1s, 3s)
+    expect closing.wait_for_exit(10s) == 0
+    expect closing.stdout().ends_with("Sent but not counted\n  tea from works\n")
   })
 }
