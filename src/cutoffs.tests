@@ -75,6 +75,7 @@ fn Timetable.plan_text(self) -> Text {
 shared type Systems {
   timetable: Timetable? = none,
   start: Moment = Moment.epoch(),
+  sends_each_figure_once: Bool = false,
   asked: Map<Int, List<Int>> = Map(),
   delivered: Map<Int, Int> = Map(),
   hung_until: Map<Int, Int> = Map(),
@@ -94,6 +95,7 @@ Systems is Peers {
 
     var figures = List<Text>()
     for at, due in timetable.figures {
+      if @sends_each_figure_once and @delivered.has(at) { continue }
       if at % 3 == system and due.is_ready_by(now) {
         figures.push("\"f{at}\":{real_number(at)}")
         _ = @delivered.get_or_insert(at, now + delay_ms)
@@ -261,6 +263,47 @@ test "however saves are held up, each system is asked on time and every reply in
         expect journal.count("figure f{at} ") == 1
           and journal.contains("f{at} = {real_number(at)} (from its system)")
       }
+    }
+  })
+}
+
+// ## Backups that are put back
+
+data Backup { copied: Step, put_back_after: Step }
+
+test "whatever backup is put back, a close ends with all that it received or estimated" (
+  timetable: Timetable,
+  backup: Backup,
+  sends_each_figure_once: Bool,
+) {
+  sim.set_max_delay(0ms)
+  plan = timetable.plan_text()
+  scenarios.run(main.main, autostart: false, files: [("plan.json", plan)], () => {
+    Peers.timetable = timetable
+    Peers.sends_each_figure_once = sends_each_figure_once
+    Peers.start = Clock.now()
+    closing = start_command("close 2027-01")
+
+    // The copying falls between steps, so that it's clear whether the close had ended.
+    wait(60ms + 125ms * backup.copied)
+    kept = io.read("books/2027-01/book.json")
+    if closing.wait_for_exit(250ms * backup.put_back_after) is none {
+      io.save("books/2027-01/book.json", kept)
+    }
+
+    expect closing.wait_for_exit(1m) is some(0 | 1)
+    end = (Clock.now() - Peers.start).ms()
+    journal = run_command("journal 2027-01").stdout
+    expect run_command("statement 2027-01").stdout == closing.stdout()
+
+    for at, due in timetable.figures {
+      is_taken = journal.contains("f{at} = {real_number(at)} (from its system)")
+      is_estimated = journal.contains("f{at} = {estimated_number(at)} (estimate approved by Ruth)")
+      if due.has_estimate { expect is_taken or is_estimated }
+
+      arrival = Peers.delivered.get(at) else continue
+      if arrival < end - tie_ms { expect is_taken }
+      if arrival < timetable.systems[at % 3].cutoff_ms() - tie_ms { expect not is_estimated }
     }
   })
 }
