@@ -42,6 +42,7 @@
 - A `close` of an open month waits for each system's first reply, error or cutoff, even once it has every figure. It doesn't wait for a system that has no figures in the month, or whose figures were all entered by hand. If such a reply comes after the close has ended, its uncounted names are first listed by a `refresh`.
 - Only one `close` or `refresh` of a month runs at a time. The other commands can run beside it.
 - A month keeps the figures and spreads that the plan had when it began. Addresses, cutoffs, ignored names and estimates come from the present plan. To begin a month afresh, move its folder out of books/. A `close` or `refresh` that's under way then fails, and saves nothing in the new month. Books from before there were ids are told apart only by their figures and spreads.
+- If a backup of its book is put back while `close` runs, it takes again every figure, estimate and uncounted name that it had posted and the backup lacks. That's one correction, and its lines of progress begin with `taken again`. What people had entered since the backup stays undone.
 - An older book learns its month from any change to its figures, approvals or uncounted names. A command that changes none of those leaves it as it was.
 - A saved month whose routes, sums, proportions, marks or approvals don't agree is refused as damaged, by every command.
 - An expense that a system sends counts as changed if its amount isn't the one that the month has, and the figure wasn't entered by `correct`. One that's already in the month isn't put out to make room, so an absurd amount that fits when it comes can keep out later ones until it's corrected.

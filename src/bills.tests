@@ -294,7 +294,7 @@ test "a bill that a backup undoes is taken again" {
 
 test "a bill that a backup undoes is taken again before an absurd amount can take its room" {
   var gas = sent_bill("gas", "utility", "900.00", "930.00", from: 1500ms)
-  gas.sendings.push(Sending { from: 2500ms, amount: each("null", most) })
+  gas.sendings.push(Sending { from: 2500ms, amount: each("null", "-92233720368547758.08") })
   oil = sent_bill("oil", "works", "5.00", most, from: each(2500ms, 3500ms))
   with_bills([oil, gas], () => {
     closing = close_with_backup(1s, each(3900ms, 9900ms))

@@ -16,3 +16,34 @@ pub fn Delivery.post(self, edit month: Month) -> Refused {
   month.record(@estimates) catch refusal { return Refused { figures, estimates: refusal } }
   Refused { figures }
 }
+
+// All that a close has put in its book so far, which someone may undo by putting back a backup.
+// That includes what a person's figure overruled, since the backup may undo that figure too.
+pub data Posted {
+  sent: Map<Size, Offer> = Map(),
+  uncounted: Map<Text, Uncounted> = Map(),
+  estimates: Map<Size, Offer> = Map(),
+}
+
+pub fn Posted.add(edit self, delivery: Delivery, refused: Refused) {
+  left_out = Set.of(refused.figures)
+  for offer in delivery.sent {
+    if not left_out.has(offer.figure) { @sent[offer.figure] = offer }
+  }
+
+  for names in delivery.uncounted { @uncounted[names.system] = names }
+  if refused.estimates is none {
+    for offer in delivery.estimates { @estimates[offer.figure] = offer }
+  }
+}
+
+// This changes nothing in a month that hasn't lost any of it.
+pub fn Posted.again(self) -> Delivery {
+  Delivery { sent: @sent.values(), uncounted: @uncounted.values(), estimates: @estimates.values() }
+}
+
+pub fn Posted.is_all_in(self, month: Month) -> Bool {
+  var mended = copy month
+  _ = @again().post(edit mended)
+  mended == month
+}

@@ -4,7 +4,7 @@ import tasks
 import ./asking { Arrivals, Inbox, next_events }
 import ./books { Saved, Shelf }
 import ./config { Config }
-import ./delivery { Delivery }
+import ./delivery { Delivery, Posted }
 import ./layout { Layout }
 import ./ledger { Ledger }
 import ./month { Month, Offer, TooLarge, Uncounted }
@@ -43,14 +43,14 @@ fn post_arrivals(shelf: Shelf, config: Config, take month: Month) -> Month {
 
   layout = copy month.ledger.layout
   var before_cutoff = Set.of(config.systems.map(system => Text(system.name)))
-  var heard = Map<Text, Answer>()
+  var heard = Map<Text, Answer>(), posted = Posted {}
   loop {
     // What has come already is still posted.
     if not is_worth_waiting(month.ledger, before_cutoff, heard) { asking.stop() }
-    events = next_events(config.poll) else return month
+    events = next_events(config.poll)
 
     var news = List<News>()
-    for event in events {
+    for event in events else [] {
       match event {
         :replied(at, fetched) => {
           system = config.systems[at]
@@ -73,8 +73,15 @@ fn post_arrivals(shelf: Shelf, config: Config, take month: Month) -> Month {
       }
     }
 
-    // Even if all is quiet, someone may have entered a figure by hand.
-    month = if news.is_empty() { shelf.read().month } else { post(shelf, news) }
+    // Even if all is quiet, someone may have entered a figure by hand, or put back a backup.
+    if news.is_empty() {
+      month = shelf.read().month
+      if posted.is_all_in(month) {
+        if events is none { return month } else { continue }
+      }
+    }
+
+    month = post(shelf, edit posted, news)
   }
 }
 
@@ -90,16 +97,20 @@ fn is_worth_waiting(ledger: Ledger, before_cutoff: Set<Text>, heard: Map<Text, A
   false
 }
 
+// A retry's figures have been named already if they're too large.
 data News { source: Text, delivery: Delivery, is_retry: Bool = false }
 
 // Each piece of news is a correction of its own. They're saved together, or a close that had fallen
 // behind would rewrite its whole book for each.
-fn post(shelf: Shelf, news: [News]) -> Month {
+fn post(shelf: Shelf, edit posted: Posted, take news: List<News>) -> Month {
+  // Whatever the book has lost goes back first and in the same save, so nothing can take its place.
+  news.insert(0, News { source: "taken again", delivery: posted.again() })
   (saved, done) =
     shelf.change_in_steps(news.size, (edit month, step) => news[step].delivery.post(edit month))
 
   for step, each in news {
     refused = done[step].outcome
+    posted.add(each.delivery, refused)
     if not each.is_retry { tell_left_out(refused.figures, saved.ledger.layout) }
     if refused.estimates is some(refusal) { tell(each.source, "{refusal.text()}") }
     for change in done[step].changes { tell(each.source, change.line()) }
