@@ -6,7 +6,7 @@ import server/scenarios {
 }
 import tasks
 import ./account { Money }
-import ./office { at_the_office, plan_text, printed, refusal }
+import ./office { at_the_office, february_commands, plan_text, printed, refusal }
 
 with scenarios
 
@@ -409,7 +409,7 @@ fn lose(period: Str, loss: Loss) {
     :folder_moved => io.rename("books/{period}", "books/{period}.old")
     :book_moved => io.rename(book, "set-aside")
     :begun_afresh => {
-      io.rename(book, "set-aside")
+      io.rename("books/{period}", "set-aside")
       _ = run_command("close {period}")
     }
     :emptied => io.save(book, "")
@@ -422,14 +422,14 @@ fn lose(period: Str, loss: Loss) {
   }
 }
 
-test "a lost book is in the way, unless it was moved away and is the oldest or the latest" {
+test "a lost book is in the way, unless its folder was moved away and is the oldest or the latest" {
   (period, loss) = (each("2027-01", "2027-02", "2027-03"), each(Loss.all))
   at_the_office(() => {
     for issued in ["2027-01", "2027-02", "2027-03"] { close_and_issue(issued) }
     close_and_approve("2027-04")
     lose(period, loss)
 
-    if period == "2027-02" or loss is not :folder_moved | :book_moved | :begun_afresh {
+    if period == "2027-02" or loss is not :folder_moved | :begun_afresh {
       april = read_file("books/2027-04/book.json")
       for command in ["issue 2027-04 --by Ruth", "statement 2027-04", "close 2027-04"] {
         outcome = run_command(command)
@@ -444,6 +444,69 @@ test "a lost book is in the way, unless it was moved away and is the oldest or t
     } else {
       close_and_issue("2027-04")
     }
+  })
+}
+
+fn missing(period: Str) -> CommandResult { refusal("the issued book for {period} is missing") }
+
+test "every command refuses a month whose issued book is missing, and changes nothing" {
+  at_the_office(() => {
+    if each(true, false) { close_and_issue("2027-01") }
+    close_and_issue("2027-02")
+    if each(true, false) { close_and_issue("2027-03") }
+    lose("2027-02", :book_moved)
+
+    calls = Peers.calls
+    for command in february_commands { expect run_command(command) == missing("2027-02") }
+    expect run_command("statement 2027-02 --current") == missing("2027-02")
+    expect io.list_names("books/2027-02") == [".issuing"] and Peers.calls == calls
+  })
+}
+
+test "what a lost book carried isn't carried again, and putting it back mends it" {
+  at_the_office(() => {
+    correct_january_late()
+    _ = issue_february()
+    close_and_approve_later("2027-03")
+    lose("2027-02", :book_moved)
+
+    for command in ["close 2027-02", "statement 2027-03", "issue 2027-03 --by Ruth"] {
+      expect run_command(command) == missing("2027-02")
+    }
+
+    expect printed("statement 2027-01") == january_as_issued
+    io.rename("set-aside", book_of("2027-02"))
+    expect printed("issue 2027-03 --by Ruth") == "issue 2027-03 (Ruth)\n"
+  })
+}
+
+test "the month after the only issued book, which is missing, is gathered but not issued" {
+  at_the_office(() => {
+    write_file("books/2027-01/.issuing", "")
+    closed = run_command("close 2027-02")
+    expect closed.exit_code == 2 and closed.stdout == ""
+    expect closed.stderr.ends_with(missing("2027-01").stderr)
+
+    expect printed("statement 2027-02 --current").starts_with("Cost statement for 2027-02: closed")
+    _ = printed("approve 2027-02 pumps=300.00 valves=600.00 repairs=500.00 --by Ruth")
+    expect run_command("issue 2027-02 --by Ruth") == missing("2027-01")
+  })
+}
+
+test "a folder that has other files but was never issued is begun as usual" {
+  at_the_office(() => {
+    write_file("books/2027-01/note.txt", "Ask about the gas bill.\n")
+    close_and_issue("2027-01")
+  })
+}
+
+test "a backup from before an issue passes for an issue that crashed" {
+  at_the_office(() => {
+    close_and_approve("2027-01")
+    backup = io.read(book_of("2027-01"))
+    _ = printed("issue 2027-01 --by Ruth")
+    io.save(book_of("2027-01"), backup)
+    close_and_issue("2027-01")
   })
 }
 

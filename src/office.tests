@@ -177,7 +177,7 @@ test "approvals and withdrawals are marked, and the journal keeps them as they w
 
 // ## A book in the wrong month
 
-const february_commands: List<Text> = [
+pub const february_commands: List<Text> = [
   "close 2027-02",
   "statement 2027-02",
   "approve 2027-02 pumps=300.00 --by Ruth",
