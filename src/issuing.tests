@@ -493,6 +493,61 @@ test "the month after the only issued book, which is missing, is gathered but no
   })
 }
 
+type Place = Int where 0 <= it < 3
+type Turn = correct_vans(Place, u8) | lose_book(Place) | put_back(Place) | carry_on
+
+const periods: List<Text> = ["2027-01", "2027-02", "2027-03", "2027-04"]
+
+// What each month's vans really cost, and all that the firm has ever been told that they did.
+data Vans { cost: [Money; 4] = [500; 4], reported: [Money; 4] = [0; 4] }
+
+// Closes, approves and issues whichever of the first `count` months it can.
+fn Vans.carry_on(edit self, count: Int) {
+  for at, period in periods[..count] {
+    _ = run_command("close {period}")
+    _ = run_command("approve {period} pumps=300 valves=600 repairs={@cost[at]} --by Ruth")
+    if run_command("issue {period} --by Ruth").exit_code != 0 { continue }
+
+    issued = printed("statement {period}")
+    @reported[at] += amount_under(issued, "Product lines", "repairs")
+    for from, earlier in periods {
+      @reported[from] += amount_under(issued, adjusted, "repairs for {earlier}")
+    }
+  }
+}
+
+fn move_if_there(from: Path, to: Path) {
+  if io.exists(from) { io.rename(from, to) }
+}
+
+test "whichever issued books are lost for a while, every cent is reported once" (turns: [Turn; 6]) {
+  at_the_office(() => {
+    var vans = Vans {}, count = 1
+    vans.carry_on(count)
+    for turn in turns {
+      match turn {
+        :correct_vans(at, cost) => {
+          corrected = run_command("correct {periods[at]} vans={cost} --by Tom")
+          if corrected.exit_code == 0 { vans.cost[at] = Money.units(100 * Int(cost)) }
+        }
+        :lose_book(at) => if io.exists("books/{periods[at]}/.issuing")
+            and not io.exists("./lost-{at}") {
+          io.rename(book_of(periods[at]), "./lost-{at}")
+        }
+        :put_back(at) => move_if_there("./lost-{at}", book_of(periods[at]))
+        :carry_on => {
+          count = min(count + 1, 3)
+          vans.carry_on(count)
+        }
+      }
+    }
+
+    for at in 0..3 { move_if_there("./lost-{at}", book_of(periods[at])) }
+    vans.carry_on(4)
+    expect vans.reported == vans.cost
+  })
+}
+
 test "a folder that has other files but was never issued is begun as usual" {
   at_the_office(() => {
     write_file("books/2027-01/note.txt", "Ask about the gas bill.\n")
