@@ -1,7 +1,7 @@
 # Notes
 
 ## Open questions
-- Should `estimate` be able to replace a real figure? Its ticket says that a figure takes the estimate "in place of the value that it had", but doesn't name rule 6, so that rule stands. A figure that came from its system or was entered by `correct` is refused: the command exits 2, names it and changes nothing. So a guess that has already been entered by `correct` can't be turned back into an estimate.
+None.
 
 ## Rules that must always hold
 1. Every spread adds up to its source amount, to the cent.
@@ -9,7 +9,7 @@
 3. A correction, which a revision of estimates is too, withdraws approval from exactly those totals that it changes, so nobody's name stands beside an amount that they didn't approve.
 4. Any total that rests on an estimate, the plan's or a revised one, is marked, however many steps away the estimate is.
 5. A correction redoes only the postings that it affects, and leaves none out of date.
-6. An estimate is used only if it was approved and its figure missed the cutoff. It never replaces a real figure.
+6. An estimate is used only if it was approved and its figure missed the cutoff. It never replaces a real figure, from its system or from `correct`, even by `estimate`.
 7. A crash, or two people working at once, never loses a figure or an approval that was accepted.
 8. Every figure in a system's latest readable reply is one that the month takes from it, or was ignored by the plan when it came, or is listed on the month's current statement.
 9. An approval or a withdrawal is marked exactly when the total that it names rested on an estimate.
@@ -18,6 +18,7 @@
 12. An issued statement never changes.
 13. A month is issued only if it's the first or the next, it's closed, and each of its product lines and each adjustment's line is approved.
 14. A running `close` never estimates a good figure that's ready for its last call, if the reply is readable and in time.
+15. Losing a book from its folder never gets a cent reported twice.
 
 ## Other rules
 - Next month's correction of an estimate goes into the old month. If that month isn't issued, its statement is restated and nothing is carried. If it is, the difference is an adjustment on the next month's statement.
@@ -55,6 +56,6 @@
 - A refused `issue` names every missing figure and approval at once, unless the month is out of turn.
 - While a month is being issued, statements and changes of every month wait for it.
 - A book that can't be read is in the way of `issue` and the next month's statement only if it says that it's issued, or its folder has `.issuing`. So an office that never issues isn't stopped by another month's damaged book. A folder that can't even be looked into is in the way, since it may hold an issue.
-- If several months are missing between issued ones, the oldest is named.
+- If several issued books are missing, the oldest is named.
 - If an amount was carried for a product line that its month's book doesn't have, as after a swap of books, `issue` and the next month's statement exit 2.
 - Adjustments and the amounts to report have no limit on their size.

@@ -46,12 +46,15 @@ From then on, `statement` and `close` print the month exactly as it was issued. 
 
 Issuing that month carries the adjustments, as in `carry 10.00 * to pumps for 2027-01`, and later differences fall to the month after. They're never spread, and change none of the month's own totals or approvals.
 
-If an issued book can't be read, or a month between two issued ones has no issued book, `issue` and the next month's statement exit 2 and name that month. What `close` gathered is still saved. Books that are moved away have two limits:
+If an issued book can't be read, or a month between two issued ones has no issued book, `issue` and the next month's statement exit 2 and name that month. What `close` gathered is still saved.
 
-- The oldest books may be moved away, and then nothing more is carried from them.
-- Moving the latest issued book away undoes its issue. What it carried is due again.
+An issued month's folder also has an empty file, `.issuing`, which has to stay with the book. If the book is damaged or lost, that's how the program knows that it was issued. A folder with `.issuing` and no book counts as an issued book that can't be read. Every command for that month exits 2, changes nothing and says that its issued book is missing, until the book is put back. There are three limits:
 
-An issued month's folder also has an empty file, `.issuing`, which should stay with the book. If the book is damaged, that's how the program knows that it was issued. Versions from before `issue` refuse an issued book.
+- The oldest months' folders may be moved away, and then nothing more is carried from them.
+- Moving the latest issued month's folder away undoes its issue, and so does losing both its book and `.issuing`. What it carried is due again.
+- A backup of a book from before its issue can't be told from an issue that crashed. Putting it back leaves the month unissued, so if that was the latest, what it carried is due again.
+
+Versions from before `issue` refuse an issued book.
 
 ## The plan
 

@@ -48,6 +48,7 @@ pub fn Shelf.begin(self, layout: Layout) {
   id = "{uuid.v4(Random.bytes(16))}"
   io.update(@file(), contents => {
     if contents is some(saved) { return copy saved }
+    @refuse_if_lost()
     json.encode(Book { id, period: @period, month: Month(layout), journal: [] }).into_bytes()
   })
 }
@@ -66,7 +67,7 @@ pub fn Shelf.read(self) -> Book {
   // A book that knows its month is never read as another's.
   claim if succeeds and result.period is some(period) { period == @period }
 
-  @decode(io.read(@file()) catch io.Error { reason: :missing, .. } { fail @not_begun() })
+  @decode(io.read(@file()) catch io.Error { reason: :missing, .. } { @fail_without_book() })
 }
 
 pub fn Shelf.change<E>(self, apply: pure fn(edit Month) fails E) -> Saved {
@@ -92,7 +93,7 @@ pub fn Shelf.change_in_steps<R: Copy + Owned, E>(
   _turn = @lock_books(shared: true)
   var saved: (Month, List<Done<R>>)? = none
   io.update(@file(), contents => {
-    var book = @decode(contents else fail @not_begun())
+    var book = @decode(contents else @fail_without_book())
     var done = List<Done<R>>(), has_changed = false
     for step in 0..count {
       was = copy book.month
@@ -136,13 +137,24 @@ fn Shelf.decode(self, contents: [u8]) -> Book {
   book
 }
 
+fn Shelf.fail_without_book(self) -> never {
+  @refuse_if_lost()
+  fail @not_begun()
+}
+
+// Call this when there's no book. If one was issued here, beginning the month afresh or passing
+// over it would report its cents again.
+fn Shelf.refuse_if_lost(self) {
+  if io.exists(@marker()) { fail error.other("the issued book for {@period} is missing") }
+}
+
 fn Shelf.not_begun(self) -> error.Error {
   error.other("there's no book for {@period}, so run close first")
 }
 
 // ## Issuing
 // An issue is one save, of its own month's book. So it can't be left half done, and moving that
-// book away undoes it.
+// month's folder away undoes it.
 
 // Makes the statement final, and returns what that added to the journal.
 pub fn Shelf.issue(self, by: Person) -> List<Change> {
@@ -165,7 +177,7 @@ pub fn Shelf.issue(self, by: Person) -> List<Change> {
 
   io.save(@marker(), "")
   io.update(@file(), contents => {
-    var book = @decode(contents else fail @not_begun())
+    var book = @decode(contents else @fail_without_book())
     if book != was {
       fail error.other("the book for {@period} was replaced as it was being issued")
     }
@@ -225,15 +237,21 @@ fn Shelf.every_month(self) -> List<Shelf> {
   periods.sorted().map(period => @of(period))
 }
 
-// Returns none if the month has no book, or one that isn't issued.
+// Returns none if the month hasn't begun, or its book isn't issued.
 pub fn Shelf.read_issued(self) -> Book? {
   if not @may_be_issued() { return none }
 
-  book = @decode(io.read(@file()) catch io.Error { reason: :missing, .. } { return none })
+  contents = io.read(@file()) catch io.Error { reason: :missing, .. } {
+    @refuse_if_lost()
+    return none
+  }
+
+  book = @decode(contents)
   if book.issue is none { none } else { book }
 }
 
-// An empty file that's saved just before the month is issued. Only the book says whether it was.
+// An empty file that's saved just before the month is issued. If the book can be read, only that
+// says whether it was.
 fn Shelf.marker(self) -> Path { "{@folder()}/.issuing" }
 
 // The part of a book that says whether it's issued, which is much quicker to read than the whole.
