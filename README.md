@@ -88,9 +88,10 @@ Totals and marks:
 
 Corrections and estimates:
 - A correction or a revision withdraws approval from exactly those totals whose amounts it changes, and an approval is always for the total's present amount (src/month.stet). In a `close`, each reply is a correction of its own, so two that cancel out still withdraw an approval.
-- A correction takes the figures that it's given and changes no others. But a system never replaces a figure that was entered by `correct`, and the plan's estimate only fills a gap. A correction of valid figures is refused only if the expenses would be too large to add up, and then changes no figure or approval (src/month.stet).
+- A correction takes the figures that it's given and changes no others. But a system never replaces a figure that was entered by `correct`, and the plan's estimate only fills a gap. A person's valid figures, or the plan's estimates, are refused only if the expenses would be too large to add up, and then change no figure or approval (src/month.stet).
+- What systems send is never refused whole, in a month whose expenses could be added up before. Just the largest changed expenses are left out, the later first in a tie, and only until the rest fit. Each keeps what it had (src/month.stet). Every other figure that's posted from a system is then neither missing nor estimated (src/delivery.stet).
 - A revision gives each named estimate its new value and approver, keeps it an estimate, and changes no other figure. A revision with valid names and numbers is refused exactly when a named figure is real or has no value yet, or the expenses would be too large. It then changes nothing (src/month.stet). Only the code for `estimate` can revise one (src/main.stet).
-- `close` takes a system's estimates from the plan only once its timer says that the cutoff has come. It then offers all that the plan approves for that system, with the plan's values and approvers. No other command takes any from the plan (src/gather.stet, src/plan.stet, src/main.stet). That an estimated figure really was late isn't proved, and REVIEWS.md has a case where it wasn't.
+- `close` takes a system's estimates from the plan only once its timer says that the cutoff has come. It then offers all that the plan approves for that system, with the plan's values and approvers. No other command takes any from the plan (src/gather.stet, src/plan.stet, src/main.stet). The code that asks the systems and times their cutoffs uses no files and prints nothing, apart from what the HTTP client may log, which is turned off (src/asking.stet). That an estimated figure really was late is only tested.
 
 Replies:
 - A system's reply gives only its own figures, and they can't pass for a person's or for estimates (src/systems.stet).
@@ -110,8 +111,9 @@ Only tested:
 - Which share gets an odd cent, the journal's postings and withdrawals, and the printed totals, marks, approvals and list of estimates. These are compared with a slow model, on generated firms (src/model.tests). The rest of the printed text is tested on the example.
 - The list of uncounted figures, after generated runs of `close` and `refresh`, and that all else equals a month that was never sent them (src/uncounted.tests).
 - The three sections from issued months, the carry lines and which months can be issued. These are compared with a slow model, over generated runs of corrections, revisions, approvals, issues and moved books (src/carrying.tests).
-- Missing and damaged books, and that every cent is still reported once after crashes and simultaneous commands (src/issuing.tests).
+- Missing and damaged books, and that every cent is still reported once after lost books, crashes and simultaneous commands (src/issuing.tests).
 - That the largest amounts don't overflow, and that a saved month reads back, including one from the first version.
-- Timing: that a cutoff comes when it should, that figures are taken as they arrive, and that one which was ready in good time isn't estimated. Cutoffs, polls, reply times, timeouts and arrivals are generated (src/cutoffs.tests).
+- Timing: that a cutoff comes when it should, that figures are taken as they arrive, and that one which was ready in good time isn't estimated. Cutoffs, polls, reply times, timeouts and arrivals are generated, and so are locked books, slow and hung disks, and backups that are put back during a `close` (src/cutoffs.tests). Progress that nobody reads, and 50,000 expenses that keep arriving, are tried on the built program (test/slow_output_and_saves.py).
+- That `close` and `refresh` name what they leave out as too large, and their exit codes. These are compared with a slow model (src/bills.tests).
 - `estimate`'s messages and exit codes, and revising with crashes and simultaneous commands (src/revising.tests).
 - Running `close` again, beginning a month afresh, and surviving crashes and simultaneous commands (src/main.tests).

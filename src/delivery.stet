@@ -11,6 +11,17 @@ pub data Delivery {
 pub data Refused { figures: List<Size>, estimates: TooLarge? = none }
 
 pub fn Delivery.post(self, edit month: Month) -> Refused {
+  require @sent.all(offer => offer.suits(month.ledger.layout) and offer.reading.origin is :system)
+
+  // A figure that was sent is neither missing nor estimated afterwards, unless it's named as
+  // refused.
+  claim if succeeds {
+    every offer in @sent {
+      result.figures.has(offer.figure)
+        or (month.ledger.readings[offer.figure] is some(held) and held.origin is not :estimate(_))
+    }
+  }
+
   for names in @uncounted { month.note_uncounted(names) }
   figures = month.record_what_fits(@sent)
   month.record(@estimates) catch refusal { return Refused { figures, estimates: refusal } }

@@ -140,6 +140,34 @@ pub fn Month.record(edit self, offers: [Offer]) {
 // leaves out the largest changed expenses until the rest fit, and returns those figures.
 pub fn Month.record_what_fits(edit self, offers: [Offer]) -> List<Size> {
   require offers.all(offer => offer.suits(@ledger.layout))
+  claim if fails { self == old self }
+  claim @ledger.layout == old @ledger.layout and identical(@uncounted, old @uncounted)
+
+  spec held = old @ledger.readings
+  spec wanted = corrected(held, offers)
+
+  // Nothing that's sent can get the correction refused, and nothing is left out if it all fits.
+  claim if fails { is_too_large(held) }
+  claim if succeeds and not is_too_large(wanted) { result.is_empty() }
+
+  // A figure that's left out keeps what it had, and every other is as `record` would leave it.
+  claim if succeeds {
+    every figure, was in held {
+      @ledger.readings[figure] == if result.has(figure) { was } else { wanted[figure] }
+    }
+  }
+
+  // Only changed expenses are left out, and none that's taken is larger, or as large and later.
+  claim if succeeds { are_the_largest_changed(result, held, wanted) }
+
+  // It stops as soon as the rest fit.
+  claim if succeeds { had_to_go_on(result, @ledger.readings, wanted) }
+
+  // Approval is withdrawn from exactly those totals that change.
+  claim every center, approval in old @approvals {
+    (was, now) = ((old @ledger).accounts[center].total, @ledger.accounts[center].total)
+    @approvals[center] == if now?.amount == was?.amount { approval } else { none }
+  }
 
   var readings = @readings_after(offers)
   left_out = leave_out_largest(edit readings, @ledger.readings)
@@ -148,6 +176,8 @@ pub fn Month.record_what_fits(edit self, offers: [Offer]) -> List<Size> {
 }
 
 fn Month.readings_after(self, offers: [Offer]) -> List<Reading?> {
+  proved require offers.all(offer => offer.suits(@ledger.layout))
+
   var readings = @ledger.readings
   for at, offer in offers {
     invariant every figure, was in @ledger.readings {
@@ -164,24 +194,6 @@ fn Month.readings_after(self, offers: [Offer]) -> List<Reading?> {
   // Taking the offers one by one leaves each figure with the reading that ranks highest.
   prove readings == corrected(@ledger.readings, offers)
   readings
-}
-
-// Gives figures back what they held until the readings can be added up, and returns which.
-fn leave_out_largest(edit readings: List<Reading?>, held: [Reading?]) -> List<Size> {
-  var cents = total_size(readings), changed = List<Size>(), left_out = List<Size>()
-  for figure, reading in readings {
-    if as_cost(reading)?.amount != as_cost(held[figure])?.amount { changed.push(figure) }
-  }
-
-  changed.sort_by(figure => (size_of(readings[figure]), figure))
-  for figure in reverse changed {
-    if cents <= Int.max_value() { break }
-    cents += size_of(held[figure]) - size_of(readings[figure])
-    readings[figure] = held[figure]
-    left_out.push(figure)
-  }
-
-  left_out
 }
 
 // Puts new estimates in place of ones that are in use, as one correction.
@@ -289,6 +301,8 @@ fn can_be_added_up(readings: [Reading?]) -> Bool {
 }
 
 fn total_size(readings: [Reading?]) -> i128 {
+  claim result == readings.sum(reading => magnitude(reading))
+
   var cents: i128 = 0
   for reading in readings { cents += size_of(reading) }
   cents
@@ -338,4 +352,104 @@ pub fn Month.note_uncounted(edit self, latest: Uncounted) {
 
 spec fn Month.lists(self, system: Text, name: Text) -> Bool {
   @uncounted.get(system) is some(names) and names.has(name)
+}
+
+// ## Leaving out what's too large
+
+// Gives figures back what they held until the readings can be added up, and returns which.
+fn leave_out_largest(edit readings: List<Reading?>, held: [Reading?]) -> List<Size> {
+  proved require readings.size == held.size
+  claim readings.size == held.size and every figure, was in held {
+    readings[figure] == if result.has(figure) { was } else { (old readings)[figure] }
+  }
+
+  claim if is_too_large(readings) { is_too_large(held) }
+  claim if not is_too_large(old readings) { result.is_empty() }
+  claim are_the_largest_changed(result, held, old readings)
+  claim had_to_go_on(result, readings, old readings)
+
+  spec wanted = readings
+  changed = largest_changed_first(held, readings)
+  var cents = total_size(readings), left_out = List<Size>()
+  for at, figure in changed {
+    invariant left_out == changed[..at] and readings.size == held.size
+    invariant cents == readings.sum(reading => magnitude(reading))
+    invariant every each, was in held {
+      readings[each] == if left_out.has(each) { was } else { wanted[each] }
+    }
+
+    invariant left_out.is_empty() or is_too_large(wanted)
+    invariant had_to_go_on(left_out, readings, wanted)
+
+    if cents <= Int.max_value() { break }
+    cents += size_of(held[figure]) - size_of(readings[figure])
+    readings[figure] = held[figure]
+    left_out.push(figure)
+  }
+
+  prove if left_out.size == changed.size {
+    every each, was in held { magnitude(readings[each]) == magnitude(was) }
+  }
+
+  left_out
+}
+
+// The expenses whose amounts differ. In a tie, the one declared later comes first.
+fn largest_changed_first(held: [Reading?], wanted: [Reading?]) -> List<Size> {
+  proved require wanted.size == held.size
+  claim every figure in result { figure < held.size }
+  claim every figure, was in held {
+    result.has(figure) == (expense(wanted[figure]) != expense(was))
+  }
+
+  claim every at, figure in result {
+    every later in at + 1..result.size { goes_before(figure, result[later], wanted) }
+  }
+
+  var changed = List<Size>()
+  for figure, reading in wanted {
+    invariant every each in changed { each < figure and changed.count(other => other == each) == 1 }
+
+    if as_cost(reading)?.amount != as_cost(held[figure])?.amount { changed.push(figure) }
+  }
+
+  sorted = changed.sorted_by(figure => (-size_of(wanted[figure]), -figure))
+  prove every each in sorted { sorted.count(other => other == each) == 1 }
+  prove every at, figure in sorted {
+    every later in at + 1..sorted.size { sorted[later] != figure }
+  }
+
+  sorted
+}
+
+spec fn are_the_largest_changed(figures: [Size], held: [Reading?], wanted: [Reading?]) -> Bool {
+  held.size == wanted.size and every out in figures {
+    out < held.size and expense(wanted[out]) != expense(held[out]) and every other, was in held {
+      if expense(wanted[other]) != expense(was) and not figures.has(other) {
+        goes_before(out, other, wanted)
+      }
+    }
+  }
+}
+
+spec fn goes_before(first: Int, second: Int, wanted: [Reading?]) -> Bool {
+  0 <= first < wanted.size
+    and 0 <= second < wanted.size
+    and (magnitude(wanted[first]) > magnitude(wanted[second])
+      or (magnitude(wanted[first]) == magnitude(wanted[second]) and first > second))
+}
+
+// Whether the readings would be too large with the last figure that was left out.
+spec fn had_to_go_on(left_out: [Size], readings: [Reading?], wanted: [Reading?]) -> Bool {
+  last = left_out.last() else return true
+  last < readings.size
+    and last < wanted.size
+    and readings.sum(reading => magnitude(reading))
+        - magnitude(readings[last])
+        + magnitude(wanted[last])
+      >= 1 << 63
+}
+
+spec fn expense(reading: Reading?) -> Money? {
+  if reading?.value is some(:money(amount)) { amount } else { none }
 }
