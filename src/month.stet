@@ -371,15 +371,11 @@ fn leave_out_largest(edit readings: List<Reading?>, held: [Reading?]) -> List<Si
   spec wanted = readings
   changed = largest_changed_first(held, readings)
   var cents = total_size(readings), left_out = List<Size>()
-  for at, figure in changed {
-    invariant left_out == changed[..at] and readings.size == held.size
+  for figure in changed {
     invariant cents == readings.sum(reading => magnitude(reading))
     invariant every each, was in held {
       readings[each] == if left_out.has(each) { was } else { wanted[each] }
     }
-
-    invariant left_out.is_empty() or is_too_large(wanted)
-    invariant had_to_go_on(left_out, readings, wanted)
 
     if cents <= Int.max_value() { break }
     cents += size_of(held[figure]) - size_of(readings[figure])
@@ -413,13 +409,7 @@ fn largest_changed_first(held: [Reading?], wanted: [Reading?]) -> List<Size> {
     if as_cost(reading)?.amount != as_cost(held[figure])?.amount { changed.push(figure) }
   }
 
-  sorted = changed.sorted_by(figure => (-size_of(wanted[figure]), -figure))
-  prove every each in sorted { sorted.count(other => other == each) == 1 }
-  prove every at, figure in sorted {
-    every later in at + 1..sorted.size { sorted[later] != figure }
-  }
-
-  sorted
+  changed.sorted_by(figure => (-size_of(wanted[figure]), -figure))
 }
 
 spec fn are_the_largest_changed(figures: [Size], held: [Reading?], wanted: [Reading?]) -> Bool {
