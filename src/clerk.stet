@@ -9,6 +9,7 @@ import ./readings { Origin, Person, Reading, expected_number, parse_value }
 
 // Takes words such as "gas=950.00", as one correction.
 pub fn correct(edit month: Month, words: [Text], by: Person) {
+  // allow(slow-guard): the check is one pass over figures that were typed.
   month.record(read_offers(words, month.ledger.layout, :hand(by)))
 }
 

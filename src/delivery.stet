@@ -12,6 +12,7 @@ pub data Refused { figures: List<Size>, estimates: TooLarge? = none }
 
 pub fn Delivery.post(self, edit month: Month) -> Refused {
   require @sent.all(offer => offer.suits(month.ledger.layout) and offer.reading.origin is :system)
+  require @estimates.all(offer => offer.suits(month.ledger.layout))
 
   // A figure that was sent is neither missing nor estimated afterwards, unless it's named as
   // refused.

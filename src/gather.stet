@@ -7,15 +7,15 @@ import ./config { Config }
 import ./delivery { Delivery, Posted }
 import ./layout { Layout }
 import ./ledger { Ledger }
-import ./month { Month, Offer, TooLarge, Uncounted }
+import ./month { Month, Offer }
 import ./plan { Plan }
 import ./statement
 import ./systems { Answer, System }
 
 // ## Closing
 
-// Returns once there's nothing left to wait for. Each answer is saved as it comes, so a run that's
-// stopped can simply be started again.
+// Returns once there's nothing left to wait for. Answers are saved as soon as they can be, so a run
+// that's stopped can simply be started again.
 pub fn close(take shelf: Shelf, config: Config) -> Month {
   shelf.begin(config.layout)
   _turn = shelf.lock_for_gathering()
