@@ -1,6 +1,5 @@
 // Runs the real main at a firm whose expenses all go to pumps, and which polls every second, to
 // check that a good bill which comes in time is never estimated.
-import arrays
 import io
 import server/scenarios {
   CommandResult, FakeResponse, HostProcess, PeerRequest, Peers, peer_address, run_command,
@@ -209,7 +208,7 @@ fn drawn_bills(amounts: [Amount; 4]) -> List<Bill> {
 // The slow model. It takes the amounts into `held`, where none is an estimate, and returns the
 // names that it left out.
 fn take_what_fits(edit held: [Int?; 4], amounts: [Amount; 4], by_hand: Int?) -> List<Text> {
-  var sent = arrays.map(amounts, amount => amount.cents), left_out = List<Text>()
+  var sent = amounts.map(amount => amount.cents), left_out = List<Text>()
   if by_hand is some(at) { sent[at] = none }
   loop {
     var all: i128 = 0, largest: Int? = none

@@ -285,10 +285,11 @@ test "whatever backup is put back, a close ends with all that it received or est
     closing = start_command("close 2027-01")
 
     // The copying falls between steps, so that it's clear whether the close had ended.
-    wait(60ms + 125ms * backup.copied)
-    kept = io.read("books/2027-01/book.json")
-    if closing.wait_for_exit(250ms * backup.put_back_after) is none {
-      io.save("books/2027-01/book.json", kept)
+    if closing.wait_for_exit(60ms + 125ms * backup.copied) is none {
+      kept = io.read("books/2027-01/book.json")
+      if closing.wait_for_exit(250ms * backup.put_back_after) is none {
+        io.save("books/2027-01/book.json", kept)
+      }
     }
 
     expect closing.wait_for_exit(1m) is some(0 | 1)
