@@ -1,61 +1,75 @@
 // What a close or a refresh has gathered for a month, and how the month takes it.
 import ./month { Month, Offer, TooLarge, Uncounted }
+import ./systems { Answer }
 
+// Offers go by figure, and uncounted names by system, so that a later one replaces an earlier.
 pub data Delivery {
-  sent: List<Offer> = [],
-  uncounted: List<Uncounted> = [],
-  estimates: List<Offer> = [],
-}
-
-// What was too large to add up. Sent figures are left out one by one, and estimates all together.
-pub data Refused { figures: List<Size>, estimates: TooLarge? = none }
-
-pub fn Delivery.post(self, edit month: Month) -> Refused {
-  require @sent.all(offer => offer.suits(month.ledger.layout) and offer.reading.origin is :system)
-  require @estimates.all(offer => offer.suits(month.ledger.layout))
-
-  // A figure that was sent is neither missing nor estimated afterwards, unless it's named as
-  // refused.
-  claim if succeeds {
-    every offer in @sent {
-      result.figures.has(offer.figure)
-        or (month.ledger.readings[offer.figure] is some(held) and held.origin is not :estimate(_))
-    }
-  }
-
-  for names in @uncounted { month.note_uncounted(names) }
-  figures = month.record_what_fits(@sent)
-  month.record(@estimates) catch refusal { return Refused { figures, estimates: refusal } }
-  Refused { figures }
-}
-
-// All that a close has put in its book so far, which someone may undo by putting back a backup.
-// That includes what a person's figure overruled, since the backup may undo that figure too.
-pub data Posted {
   sent: Map<Size, Offer> = Map(),
   uncounted: Map<Text, Uncounted> = Map(),
   estimates: Map<Size, Offer> = Map(),
 }
 
-pub fn Posted.add(edit self, delivery: Delivery, refused: Refused) {
+// What was too large to add up. Sent figures are left out one by one, and estimates all together.
+pub data Refused { figures: List<Size>, estimates: TooLarge? = none }
+
+pub fn Delivery.of_answers(answers: [Answer]) -> Delivery {
+  var delivery = Delivery {}
+  for answer in answers {
+    for offer in answer.offers { delivery.sent[offer.figure] = offer }
+    if answer.uncounted is some(names) { delivery.uncounted[names.system] = names }
+  }
+
+  delivery
+}
+
+pub fn Delivery.of_offers(sent: [Offer], estimates: [Offer]) -> Delivery {
+  Delivery { sent: by_figure(sent), estimates: by_figure(estimates) }
+}
+
+fn by_figure(offers: [Offer]) -> Map<Size, Offer> {
+  Map.of(offers, offer => (offer.figure, copy offer))
+}
+
+pub fn Delivery.post(self, edit month: Month) -> Refused {
+  require @sent.all(
+    (_, offer) => offer.suits(month.ledger.layout) and offer.reading.origin is :system
+  )
+  require @estimates.all((_, offer) => offer.suits(month.ledger.layout))
+
+  // A figure that was sent is neither missing nor estimated afterwards, unless it's named as
+  // refused.
+  claim if succeeds {
+    every _, offer in @sent {
+      result.figures.has(offer.figure)
+        or (month.ledger.readings[offer.figure] is some(held) and held.origin is not :estimate(_))
+    }
+  }
+
+  for _, names in @uncounted { month.note_uncounted(names) }
+  figures = month.record_what_fits(@sent.values())
+  month.record(@estimates.values()) catch refusal { return Refused { figures, estimates: refusal } }
+  Refused { figures }
+}
+
+// This posts to a copy, since comparing figures wouldn't do. A month that has had the delivery may
+// hold something else for one of them, such as a person's correction or the bill that replaced an
+// estimate. Only the month's own rules say which of the two stands.
+pub fn Delivery.would_change(self, month: Month) -> Bool {
+  var trial = copy month
+  _ = @post(edit trial)
+  trial != month
+}
+
+// Adds a later delivery, apart from what was refused. A figure that a person's overruled is added
+// too, since a backup may undo theirs.
+pub fn Delivery.add(edit self, later: Delivery, refused: Refused) {
   left_out = Set.of(refused.figures)
-  for offer in delivery.sent {
-    if not left_out.has(offer.figure) { @sent[offer.figure] = offer }
+  for figure, offer in later.sent {
+    if not left_out.has(figure) { @sent[figure] = offer }
   }
 
-  for names in delivery.uncounted { @uncounted[names.system] = names }
+  for system, names in later.uncounted { @uncounted[system] = names }
   if refused.estimates is none {
-    for offer in delivery.estimates { @estimates[offer.figure] = offer }
+    for figure, offer in later.estimates { @estimates[figure] = offer }
   }
-}
-
-// This changes nothing in a month that hasn't lost any of it.
-pub fn Posted.again(self) -> Delivery {
-  Delivery { sent: @sent.values(), uncounted: @uncounted.values(), estimates: @estimates.values() }
-}
-
-pub fn Posted.is_all_in(self, month: Month) -> Bool {
-  var mended = copy month
-  _ = @again().post(edit mended)
-  mended == month
 }

@@ -4,10 +4,10 @@ import tasks
 import ./asking { Arrivals, Inbox, next_events }
 import ./books { Saved, Shelf }
 import ./config { Config }
-import ./delivery { Delivery, Posted }
+import ./delivery { Delivery }
 import ./layout { Layout }
 import ./ledger { Ledger }
-import ./month { Month, Offer }
+import ./month { Month }
 import ./plan { Plan }
 import ./statement
 import ./systems { Answer, System }
@@ -43,7 +43,7 @@ fn post_arrivals(shelf: Shelf, config: Config, take month: Month) -> Month {
 
   layout = copy month.ledger.layout
   var before_cutoff = Set.of(config.systems.map(system => Text(system.name)))
-  var heard = Map<Text, Answer>(), posted = Posted {}
+  var heard = Map<Text, Answer>(), gathered = Delivery {}
   loop {
     // What has come already is still posted.
     if not is_worth_waiting(month.ledger, before_cutoff, heard) { asking.stop() }
@@ -58,7 +58,7 @@ fn post_arrivals(shelf: Shelf, config: Config, take month: Month) -> Month {
           if heard.get(system.name) == answer { continue }
 
           for problem in answer.problems { tell(system.name, problem) }
-          news.push(News { source: system.name, delivery: delivery_of([answer]) })
+          news.push(News { source: system.name, delivery: Delivery.of_answers([answer]) })
           heard[system.name] = answer
         }
         :cutoff(at) => {
@@ -67,7 +67,7 @@ fn post_arrivals(shelf: Shelf, config: Config, take month: Month) -> Month {
 
           // A figure that was left out gets another try, since there may be room for it by now.
           sent = heard.get(name)?.offers else []
-          delivery = Delivery { sent, estimates: config.plan.estimates(name, layout) }
+          delivery = Delivery.of_offers(sent, config.plan.estimates(name, layout))
           news.push(News { source: name, delivery, is_retry: true })
         }
       }
@@ -76,12 +76,12 @@ fn post_arrivals(shelf: Shelf, config: Config, take month: Month) -> Month {
     // Even if all is quiet, someone may have entered a figure by hand, or put back a backup.
     if news.is_empty() {
       month = shelf.read().month
-      if posted.is_all_in(month) {
+      if not gathered.would_change(month) {
         if events is none { return month } else { continue }
       }
     }
 
-    month = post(shelf, edit posted, news)
+    month = post(shelf, edit gathered, news)
   }
 }
 
@@ -102,15 +102,15 @@ data News { source: Text, delivery: Delivery, is_retry: Bool = false }
 
 // Each piece of news is a correction of its own. They're saved together, or a close that had fallen
 // behind would rewrite its whole book for each.
-fn post(shelf: Shelf, edit posted: Posted, take news: List<News>) -> Month {
+fn post(shelf: Shelf, edit gathered: Delivery, take news: List<News>) -> Month {
   // Whatever the book has lost goes back first and in the same save, so nothing can take its place.
-  news.insert(0, News { source: "taken again", delivery: posted.again() })
+  news.insert(0, News { source: "taken again", delivery: gathered })
   (saved, done) =
     shelf.change_in_steps(news.size, (edit month, step) => news[step].delivery.post(edit month))
 
   for step, each in news {
     refused = done[step].outcome
-    posted.add(each.delivery, refused)
+    gathered.add(each.delivery, refused)
     if not each.is_retry { tell_left_out(refused.figures, saved.ledger.layout) }
     if refused.estimates is some(refusal) { tell(each.source, "{refusal.text()}") }
     for change in done[step].changes { tell(each.source, change.line()) }
@@ -139,11 +139,11 @@ pub fn refresh(take shelf: Shelf, systems: [System]) -> Refreshed {
     for problem in answer.problems { tell(systems[at].name, problem) }
   }
 
-  delivery = delivery_of(answers)
+  delivery = Delivery.of_answers(answers)
   (month, done) = shelf.change_in_steps(1, (edit month, _) => delivery.post(edit month))
   left_out = done[0].outcome.figures
   tell_left_out(left_out, layout)
-  tell_overruled(delivery.sent, month.ledger)
+  tell_overruled(delivery, month.ledger)
   tell_uncounted(month)
 
   had_problems = not lost.is_empty()
@@ -152,20 +152,13 @@ pub fn refresh(take shelf: Shelf, systems: [System]) -> Refreshed {
   Refreshed { saved: Saved { month, changes: done[0].changes }, had_problems }
 }
 
-fn delivery_of(answers: [Answer]) -> Delivery {
-  Delivery {
-    sent: answers.flat_map(answer => answer.offers),
-    uncounted: answers.filter_map(answer => answer.uncounted),
-  }
-}
-
 fn unlisted_systems(layout: Layout, systems: [System]) -> Set<Text> {
   needed = Set.of(layout.figures.map(figure => Text(figure.system)))
   needed.difference(Set.of(systems.map(system => Text(system.name))))
 }
 
-fn tell_overruled(offers: [Offer], ledger: Ledger) {
-  for offer in offers {
+fn tell_overruled(delivery: Delivery, ledger: Ledger) {
+  for _, offer in delivery.sent {
     figure = ledger.layout.figures[offer.figure]
     held = ledger.readings[offer.figure] else continue
     if held.origin is :hand(_) and held.value != offer.reading.value {
