@@ -53,7 +53,7 @@ pub fn during<R: Copy + Owned, E: Copy>(
         if not Asker.start(period) { fail error.other("there's no thread to ask the systems on") }
         post()
       },
-      month => ask_all(month, config),
+      asked_period => ask_all(asked_period, config),
     )
   }
 }

@@ -5,12 +5,12 @@ import ./asking { Arrivals, Inbox, next_events }
 import ./books { Saved, Shelf }
 import ./config { Config }
 import ./delivery { Delivery }
+import ./hearing { Heard, News }
 import ./layout { Layout }
-import ./ledger { Ledger }
 import ./month { Month }
 import ./plan { Plan }
-import ./statement
-import ./systems { Answer, System }
+import ./progress
+import ./systems { System }
 
 // ## Closing
 
@@ -41,79 +41,43 @@ fn post_arrivals(shelf: Shelf, config: Config, take month: Month) -> Month {
       and any at, system in config.systems { system.name == late and events.has(:cutoff(at)) }
   }
 
-  layout = copy month.ledger.layout
-  var before_cutoff = Set.of(config.systems.map(system => Text(system.name)))
-  var heard = Map<Text, Answer>(), gathered = Delivery {}
+  var heard = Heard(config.systems), gathered = Delivery {}
   loop {
     // What has come already is still posted.
-    if not is_worth_waiting(month.ledger, before_cutoff, heard) { asking.stop() }
-    events = next_events(config.poll)
+    if not heard.is_worth_waiting(month.ledger) { asking.stop() }
+    events = next_events(config.poll) else return read_mended(shelf, edit gathered)
 
-    var news = List<News>()
-    for event in events else [] {
-      match event {
-        :replied(at, fetched) => {
-          system = config.systems[at]
-          answer = system.read(fetched, shelf.period, layout)
-          if heard.get(system.name) == answer { continue }
-
-          for problem in answer.problems { tell(system.name, problem) }
-          news.push(News { source: system.name, delivery: Delivery.of_answers([answer]) })
-          heard[system.name] = answer
-        }
-        :cutoff(at) => {
-          name = config.systems[at].name
-          before_cutoff.swap_remove(name)
-
-          // A figure that was left out gets another try, since there may be room for it by now.
-          sent = heard.get(name)?.offers else []
-          delivery = Delivery.of_offers(sent, config.plan.estimates(name, layout))
-          news.push(News { source: name, delivery, is_retry: true })
-        }
-      }
+    news = events.filter_map(event => heard.note(event, config, shelf.period, month.ledger.layout))
+    month = if news.is_empty() {
+      read_mended(shelf, edit gathered)
+    } else {
+      post(shelf, edit gathered, news)
     }
-
-    // Even if all is quiet, someone may have entered a figure by hand, or put back a backup.
-    if news.is_empty() {
-      month = shelf.read().month
-      if not gathered.would_change(month) {
-        if events is none { return month } else { continue }
-      }
-    }
-
-    month = post(shelf, edit gathered, news)
   }
 }
 
-// A system is waited for until its cutoff, if it owes a figure. So is one that hasn't been heard in
-// this run, even if the month has all it needs, since it may replace what an earlier run saved.
-fn is_worth_waiting(ledger: Ledger, before_cutoff: Set<Text>, heard: Map<Text, Answer>) -> Bool {
-  for at, figure in ledger.layout.figures {
-    if not before_cutoff.has(figure.system) { continue }
-    held = ledger.readings[at] else return true
-    if not heard.has(figure.system) and held.origin is not :hand(_) { return true }
+// Even if the systems are quiet, someone may have entered a figure by hand, or put back a backup.
+// This returns the saved month once it has all that the close has gathered.
+fn read_mended(shelf: Shelf, edit gathered: Delivery) -> Month {
+  loop {
+    month = shelf.read().month
+    if not gathered.would_change(month) { return month }
+    _ = post(shelf, edit gathered, [])
   }
-
-  false
 }
-
-// A retry's figures have been named already if they're too large.
-data News { source: Text, delivery: Delivery, is_retry: Bool = false }
 
 // Each piece of news is a correction of its own. They're saved together, or a close that had fallen
 // behind would rewrite its whole book for each.
 fn post(shelf: Shelf, edit gathered: Delivery, take news: List<News>) -> Month {
   // Whatever the book has lost goes back first and in the same save, so nothing can take its place.
-  news.insert(0, News { source: "taken again", delivery: gathered })
+  news.insert(0, News { occasion: :taking_again, delivery: gathered })
   (saved, done) =
     shelf.change_in_steps(news.size, (edit month, step) => news[step].delivery.post(edit month))
 
   for step, each in news {
     refused = done[step].outcome
     gathered.add(each.delivery, refused)
-    if not each.is_retry { tell_left_out(refused.figures, saved.ledger.layout) }
-    if refused.estimates is some(refusal) { tell(each.source, "{refusal.text()}") }
-    for change in done[step].changes { tell(each.source, change.line()) }
+    progress.tell_correction(each.occasion, refused, done[step].changes, saved.ledger.layout)
   }
 
   saved
@@ -131,20 +95,18 @@ pub fn refresh(take shelf: Shelf, systems: [System]) -> Refreshed {
 
   lost = unlisted_systems(layout, systems)
   for system in lost {
-    tell(system, "it can't be asked, since the plan no longer lists it")
+    progress.tell(system, "it can't be asked, since the plan no longer lists it")
   }
 
   answers = tasks.map(systems, system => system.ask(shelf.period, layout))
-  for at, answer in answers {
-    for problem in answer.problems { tell(systems[at].name, problem) }
-  }
+  for at, answer in answers { progress.tell_problems(systems[at].name, answer) }
 
   delivery = Delivery.of_answers(answers)
   (month, done) = shelf.change_in_steps(1, (edit month, _) => delivery.post(edit month))
   left_out = done[0].outcome.figures
-  tell_left_out(left_out, layout)
-  tell_overruled(delivery, month.ledger)
-  tell_uncounted(month)
+  progress.tell_left_out(left_out, layout)
+  progress.tell_overruled(delivery, month.ledger)
+  progress.tell_uncounted(month)
 
   had_problems = not lost.is_empty()
     or not left_out.is_empty()
@@ -156,31 +118,3 @@ fn unlisted_systems(layout: Layout, systems: [System]) -> Set<Text> {
   needed = Set.of(layout.figures.map(figure => Text(figure.system)))
   needed.difference(Set.of(systems.map(system => Text(system.name))))
 }
-
-fn tell_overruled(delivery: Delivery, ledger: Ledger) {
-  for _, offer in delivery.sent {
-    figure = ledger.layout.figures[offer.figure]
-    held = ledger.readings[offer.figure] else continue
-    if held.origin is :hand(_) and held.value != offer.reading.value {
-      tell(
-        figure.system,
-        "it has {figure.name} at {offer.reading.value.number()}, but {held.describe()} stands",
-      )
-    }
-  }
-}
-
-fn tell_left_out(figures: [Size], layout: Layout) {
-  for at in figures {
-    figure = layout.figures[at]
-    tell(figure.system, "{figure.name} is too large to add up with the other expenses")
-  }
-}
-
-pub fn tell_uncounted(month: Month) {
-  for figure in statement.uncounted_figures(month) {
-    io.print_error("sent but not counted: {figure}")
-  }
-}
-
-fn tell(system: Str, news: Str) { io.print_error("{system}: {news}") }

@@ -14,6 +14,7 @@ import ./gather
 import ./journal
 import ./month { Month }
 import ./plan
+import ./progress
 import ./readings { Person }
 import ./statement
 
@@ -73,7 +74,7 @@ fn load_config() -> Config {
 
 fn close(shelf: Shelf) -> u8 {
   month = shelf.read_issued()?.month else gather.close(shelf, load_config())
-  gather.tell_uncounted(month)
+  progress.tell_uncounted(month)
   (text, code) = closing_statement(shelf, month)
   io.write_stdout(text)
   code
