@@ -32,9 +32,6 @@ fn Book.identity(self) -> Identity { Identity { id: @id, layout: @month.ledger.l
 // Where one month's book is kept. A shelf that `keeps_to` a book reads and changes no other.
 pub data Shelf { books: Path, period: YearMonth, keeps_to: Identity? = none }
 
-// A month as it was saved, and what that changed.
-pub data Saved { month: Month, changes: List<Change> }
-
 fn Shelf.of(self, period: YearMonth) -> Shelf { Shelf { books: @books, period } }
 fn Shelf.folder(self) -> Path { "{@books}/{@period}" }
 fn Shelf.file(self) -> Path { "{@folder()}/book.json" }
@@ -70,13 +67,17 @@ pub fn Shelf.read(self) -> Book {
   @decode(io.read(@file()) catch io.Error { reason: :missing, .. } { @fail_without_book() })
 }
 
-pub fn Shelf.change<E>(self, apply: pure fn(edit Month) fails E) -> Saved {
-  (month, done) = @change_in_steps(1, (edit month, _) => apply(edit month))
-  Saved { month, changes: done[0].changes }
-}
+// A month as it was saved, and the steps that changed it.
+pub data Saved<R> { month: Month, steps: List<Step<R>> }
 
-// What one step of a change returned, and what it changed.
-pub data Done<R> { outcome: R, changes: List<Change> }
+// What one step returned, and what it added to the journal.
+pub data Step<R> { outcome: R, changes: List<Change> }
+
+pub fn Saved.changes(self) -> List<Change> { @steps.flat_map(step => step.changes) }
+
+pub fn Shelf.change<R: Copy + Owned, E>(self, apply: pure fn(edit Month) -> R fails E) -> Saved<R> {
+  @change_in_steps(1, (edit month, _) => apply(edit month))
+}
 
 // Saves all the steps, each with its own journal entry, or none of them. Runs take turns, and each
 // starts from what the last one saved.
@@ -84,34 +85,34 @@ pub fn Shelf.change_in_steps<R: Copy + Owned, E>(
   self,
   count: Size,
   apply: pure fn(edit Month, Size) -> R fails E,
-) -> (Month, List<Done<R>>) {
+) -> Saved<R> {
   // No change touches a book's issue.
   claim before json.encode<Book>(saving) {
     last Shelf.decode returned loaded and saving.issue == loaded.issue
   }
 
   _turn = @lock_books(shared: true)
-  var saved: (Month, List<Done<R>>)? = none
+  var saved: Saved<R>? = none
   io.update(@file(), contents => {
     var book = @decode(contents else @fail_without_book())
-    var done = List<Done<R>>(), has_changed = false
-    for step in 0..count {
+    var steps = List<Step<R>>(), has_changed = false
+    for at in 0..count {
       was = copy book.month
-      outcome = apply(edit book.month, step)
+      outcome = apply(edit book.month, at)
       has_changed = has_changed or book.month != was
       changes = journal.changes(was, book.month)
       if not changes.is_empty() { book.journal.push(Entry { at: Clock.now(), changes }) }
-      done.push(Done { outcome, changes })
+      steps.push(Step { outcome, changes })
     }
 
     if not has_changed and contents is some(unchanged) {
-      saved = (book.month, done)
+      saved = Saved { month: book.month, steps }
       return copy unchanged
     }
 
     book.period = @period
     encoded = json.encode(book).into_bytes()
-    saved = (book.month, done)
+    saved = Saved { month: book.month, steps }
     encoded
   }) catch io.Error { reason: :missing, .. } {
     fail @not_begun()

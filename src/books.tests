@@ -9,18 +9,18 @@ fn shelf() -> Shelf {
   Shelf { books: "books", period: YearMonth { year: 2027, month: 1 } }
 }
 
-fn save_january() -> Saved {
+fn save_january() -> Saved<()> {
   shelf().begin(firm())
   shelf().change((edit month) => month.record(offers(january)))
 }
 
 test "a month reads back as it was saved, and beginning it again loses nothing" {
   saved = save_january()
-  expect save_january().changes.is_empty()
+  expect save_january().changes().is_empty()
 
   book = shelf().read()
   expect book.month == saved.month
-  expect book.journal.size == 1 and book.journal[0].changes == saved.changes
+  expect book.journal.size == 1 and book.journal[0].changes == saved.changes()
 }
 
 test "a change that fails partway saves nothing" {

@@ -4,7 +4,7 @@ import tasks
 import ./asking { Arrivals, Inbox, next_events }
 import ./books { Saved, Shelf }
 import ./config { Config }
-import ./delivery { Delivery }
+import ./delivery { Delivery, Refused }
 import ./hearing { Heard, News }
 import ./layout { Layout }
 import ./month { Month }
@@ -71,21 +71,19 @@ fn read_mended(shelf: Shelf, edit gathered: Delivery) -> Month {
 fn post(shelf: Shelf, edit gathered: Delivery, take news: List<News>) -> Month {
   // Whatever the book has lost goes back first and in the same save, so nothing can take its place.
   news.insert(0, News { occasion: :taking_again, delivery: gathered })
-  (saved, done) =
-    shelf.change_in_steps(news.size, (edit month, step) => news[step].delivery.post(edit month))
+  saved = shelf.change_in_steps(news.size, (edit month, at) => news[at].delivery.post(edit month))
 
-  for step, each in news {
-    refused = done[step].outcome
-    gathered.add(each.delivery, refused)
-    progress.tell_correction(each.occasion, refused, done[step].changes, saved.ledger.layout)
+  for at, step in saved.steps {
+    gathered.add(news[at].delivery, step.outcome)
+    progress.tell_correction(news[at].occasion, step, saved.month.ledger.layout)
   }
 
-  saved
+  saved.month
 }
 
 // ## Late corrections
 
-pub data Refreshed { saved: Saved, had_problems: Bool }
+pub data Refreshed { saved: Saved<Refused>, had_problems: Bool }
 
 // Asks each system once. Their answers make one correction, so that a cost which has only moved
 // from one system to another doesn't disturb its total's approval.
@@ -102,16 +100,16 @@ pub fn refresh(take shelf: Shelf, systems: [System]) -> Refreshed {
   for at, answer in answers { progress.tell_problems(systems[at].name, answer) }
 
   delivery = Delivery.of_answers(answers)
-  (month, done) = shelf.change_in_steps(1, (edit month, _) => delivery.post(edit month))
-  left_out = done[0].outcome.figures
+  saved = shelf.change((edit month) => delivery.post(edit month))
+  left_out = saved.steps.flat_map(step => step.outcome.figures)
   progress.tell_left_out(left_out, layout)
-  progress.tell_overruled(delivery, month.ledger)
-  progress.tell_uncounted(month)
+  progress.tell_overruled(delivery, saved.month.ledger)
+  progress.tell_uncounted(saved.month)
 
   had_problems = not lost.is_empty()
     or not left_out.is_empty()
     or answers.any(answer => not answer.problems.is_empty())
-  Refreshed { saved: Saved { month, changes: done[0].changes }, had_problems }
+  Refreshed { saved, had_problems }
 }
 
 fn unlisted_systems(layout: Layout, systems: [System]) -> Set<Text> {

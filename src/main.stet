@@ -87,8 +87,8 @@ fn closing_statement(shelf: Shelf, month: Month) -> (Text, u8) {
   (unissued_statement(shelf, month), exit_code(month))
 }
 
-fn report_correction(period: YearMonth, saved: Saved) {
-  io.write_stdout(journal.describe(saved.changes))
+fn report_correction<R>(period: YearMonth, saved: Saved<R>) {
+  io.write_stdout(journal.describe(saved.changes()))
   for reason in statement.holdups(saved.month.ledger) {
     io.print_error("{period} isn't closed: {reason}")
   }
@@ -114,7 +114,7 @@ fn estimate(shelf: Shelf, figures: [Text], by: Person) -> u8 {
 
 fn approve(shelf: Shelf, totals: [Text], by: Person) {
   saved = shelf.change((edit month) => clerk.approve(edit month, totals, by))
-  io.write_stdout(journal.describe(saved.changes))
+  io.write_stdout(journal.describe(saved.changes()))
 }
 
 fn statement_text(shelf: Shelf, view: View) -> Text {

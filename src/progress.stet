@@ -1,7 +1,7 @@
 // What a close or a refresh says on standard error as it works.
 import io
+import ./books { Step }
 import ./delivery { Delivery, Refused }
-import ./journal { Change }
 import ./layout { Layout, Name }
 import ./ledger { Ledger }
 import ./month { Month }
@@ -24,11 +24,13 @@ pub fn tell_problems(system: Str, answer: Answer) {
   for problem in answer.problems { tell(system, problem) }
 }
 
-pub fn tell_correction(occasion: Occasion, refused: Refused, changes: [Change], layout: Layout) {
+pub fn tell_correction(occasion: Occasion, step: Step<Refused>, layout: Layout) {
+  refused = step.outcome
+
   // A cutoff only tries its system's last reply again, whose trouble was told when it came.
   if occasion is not :cutoff(_) { tell_left_out(refused.figures, layout) }
   if refused.estimates is some(refusal) { tell(occasion.label(), "{refusal.text()}") }
-  for change in changes { tell(occasion.label(), change.line()) }
+  for change in step.changes { tell(occasion.label(), change.line()) }
 }
 
 pub fn tell_overruled(delivery: Delivery, ledger: Ledger) {
