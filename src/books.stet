@@ -45,7 +45,8 @@ pub fn Shelf.begin(self, layout: Layout) {
   id = "{uuid.v4(Random.bytes(16))}"
   io.update(@file(), contents => {
     if contents is some(saved) { return copy saved }
-    @refuse_if_lost()
+    reason = @why_no_book()
+    if reason is :lost(_) { fail reason }
     json.encode(Book { id, period: @period, month: Month(layout), journal: [] }).into_bytes()
   })
 }
@@ -64,7 +65,7 @@ pub fn Shelf.read(self) -> Book {
   // A book that knows its month is never read as another's.
   claim if succeeds and result.period is some(period) { period == @period }
 
-  @decode(io.read(@file()) catch io.Error { reason: :missing, .. } { @fail_without_book() })
+  @decode(io.read(@file()) catch io.Error { reason: :missing, .. } { fail @why_no_book() })
 }
 
 // A month as it was saved, and the steps that changed it.
@@ -94,7 +95,7 @@ pub fn Shelf.change_in_steps<R: Copy + Owned, E>(
   _turn = @lock_books(shared: true)
   var saved: Saved<R>? = none
   io.update(@file(), contents => {
-    var book = @decode(contents else @fail_without_book())
+    var book = @decode(contents else fail @why_no_book())
     var steps = List<Step<R>>(), has_changed = false
     for at in 0..count {
       was = copy book.month
@@ -115,7 +116,7 @@ pub fn Shelf.change_in_steps<R: Copy + Owned, E>(
     saved = Saved { month: book.month, steps }
     encoded
   }) catch io.Error { reason: :missing, .. } {
-    fail @not_begun()
+    fail @why_no_book()
   }
 
   saved else panic("an update that succeeds has run its closure")
@@ -138,19 +139,23 @@ fn Shelf.decode(self, contents: [u8]) -> Book {
   book
 }
 
-fn Shelf.fail_without_book(self) -> never {
-  @refuse_if_lost()
-  fail @not_begun()
+// ## A book that isn't there
+
+// A month whose issued book is lost mustn't be begun afresh or passed over, or its cents would be
+// reported again.
+pub type NoBook = not_begun(YearMonth) | lost(YearMonth)
+
+pub NoBook is Shown {
+  fn text(self) -> LogLine {
+    match self {
+      :not_begun(period) => "there's no book for {period}, so run close first"
+      :lost(period) => "the issued book for {period} is missing"
+    }
+  }
 }
 
-// Call this when there's no book. If one was issued here, beginning the month afresh or passing
-// over it would report its cents again.
-fn Shelf.refuse_if_lost(self) {
-  if io.exists(@marker()) { fail error.other("the issued book for {@period} is missing") }
-}
-
-fn Shelf.not_begun(self) -> error.Error {
-  error.other("there's no book for {@period}, so run close first")
+fn Shelf.why_no_book(self) -> NoBook {
+  if io.exists(@marker()) { :lost(@period) } else { :not_begun(@period) }
 }
 
 // ## Issuing
@@ -178,7 +183,7 @@ pub fn Shelf.issue(self, by: Person) -> List<Change> {
 
   io.save(@marker(), "")
   io.update(@file(), contents => {
-    var book = @decode(contents else @fail_without_book())
+    var book = @decode(contents else fail @why_no_book())
     if book != was {
       fail error.other("the book for {@period} was replaced as it was being issued")
     }
@@ -195,7 +200,9 @@ pub fn Shelf.issue(self, by: Person) -> List<Change> {
 // An issue depends on several books, so none may change until it's saved. Other runs share the
 // lock.
 pub fn Shelf.lock_books(self, shared: Bool) -> io.Lock {
-  io.lock("{@books}/", shared: shared) catch io.Error { reason: :missing, .. } { fail @not_begun() }
+  io.lock("{@books}/", shared: shared) catch io.Error { reason: :missing, .. } {
+    fail @why_no_book()
+  }
 }
 
 // The issued months if this is the next month, and otherwise none of them.
@@ -220,12 +227,11 @@ fn Shelf.issued_months(self) -> List<IssuedMonth> {
       fail error.other("there's no issued book for {next}, though months on both sides are issued")
     }
 
-    issue = book.issue else panic("an issued book has its issue")
     issued.push(IssuedMonth {
       period: shelf.period,
       lines: book.month.product_lines(),
       estimates: book.month.estimates(),
-      reported: issue.reported,
+      reported: book.issue.reported,
     })
   }
 
@@ -238,17 +244,15 @@ fn Shelf.every_month(self) -> List<Shelf> {
   periods.sorted().map(period => @of(period))
 }
 
+// An issued month as it now stands, and its issue.
+pub data IssuedBook { month: Month, issue: Issue }
+
 // Returns none if the month hasn't begun, or its book isn't issued.
-pub fn Shelf.read_issued(self) -> Book? {
+pub fn Shelf.read_issued(self) -> IssuedBook? {
   if not @may_be_issued() { return none }
 
-  contents = io.read(@file()) catch io.Error { reason: :missing, .. } {
-    @refuse_if_lost()
-    return none
-  }
-
-  book = @decode(contents)
-  if book.issue is none { none } else { book }
+  book = @read() catch NoBook.not_begun(_) { return none }
+  IssuedBook { month: book.month, issue: try book.issue }
 }
 
 // An empty file that's saved just before the month is issued. If the book can be read, only that
