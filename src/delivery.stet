@@ -31,10 +31,10 @@ fn by_figure(offers: [Offer]) -> Map<Size, Offer> {
 }
 
 pub fn Delivery.post(self, edit month: Month) -> Refused {
-  require @sent.all(
-    (_, offer) => offer.suits(month.ledger.layout) and offer.reading.origin is :system
-  )
-  require @estimates.all((_, offer) => offer.suits(month.ledger.layout))
+  require every _, offer in @estimates { offer.suits(month.ledger.layout) }
+  require every _, offer in @sent {
+    offer.suits(month.ledger.layout) and offer.reading.origin is :system
+  }
 
   // A figure that was sent is neither missing nor estimated afterwards, unless it's named as
   // refused.
