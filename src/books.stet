@@ -1,4 +1,4 @@
-// Keeps each month in a file, BOOKS/YYYY-MM/book.json. All changes go through
+// Keeps one month's book in a file, BOOKS/YYYY-MM/book.json. All changes go through
 // `Shelf.change_in_steps`, except for the one that issues the month.
 import error
 import io
@@ -32,8 +32,8 @@ fn Book.identity(self) -> Identity { Identity { id: @id, layout: @month.ledger.l
 // Where one month's book is kept. A shelf that `keeps_to` a book reads and changes no other.
 pub data Shelf { books: Path, period: YearMonth, keeps_to: Identity? = none }
 
-fn Shelf.of(self, period: YearMonth) -> Shelf { Shelf { books: @books, period } }
-fn Shelf.folder(self) -> Path { "{@books}/{@period}" }
+pub fn Shelf.of(self, period: YearMonth) -> Shelf { Shelf { books: @books, period } }
+pub fn Shelf.folder(self) -> Path { "{@books}/{@period}" }
 fn Shelf.file(self) -> Path { "{@folder()}/book.json" }
 
 // Begins the month, unless it has begun already. It keeps this layout whatever the plan says later.
@@ -58,6 +58,14 @@ pub fn Shelf.lock_for_gathering(edit self) -> io.Lock {
   @keeps_to = @read().identity()
   io.lock("{@folder()}/", wait: 0s) catch io.Error { reason: :busy, .. } {
     fail error.other("another run is already gathering the figures for {@period}")
+  }
+}
+
+// An issue depends on several books, so none may change until it's saved. Other runs share the
+// lock.
+pub fn Shelf.lock_books(self, shared: Bool) -> io.Lock {
+  io.lock("{@books}/", shared: shared) catch io.Error { reason: :missing, .. } {
+    fail @why_no_book()
   }
 }
 
@@ -162,16 +170,11 @@ fn Shelf.why_no_book(self) -> NoBook {
 // An issue is one save, of its own month's book. So it can't be left half done, and moving that
 // month's folder away undoes it.
 
-// Makes the statement final, and returns what that added to the journal.
-pub fn Shelf.issue(self, by: Person) -> List<Change> {
+// Makes the statement final, and returns what that added to the journal. The caller has to hold
+// the lock on the books, from before it found the `earlier` months.
+pub fn Shelf.issue(self, earlier: [IssuedMonth], by: Person) -> List<Change> {
   // An issue is never saved over another.
   claim before json.encode(_) { last Shelf.decode returned loaded and loaded.issue is none }
-
-  _turn = @lock_books(shared: false)
-  earlier = @issued_months()
-
-  // A run that was killed may have left its issue unsynced, and a power cut would then leave a gap.
-  if earlier.last() is some(latest) { io.sync(@of(latest.period).folder()) }
 
   was = @read()
   if was.issue is some(issue) {
@@ -197,53 +200,6 @@ pub fn Shelf.issue(self, by: Person) -> List<Change> {
   changes
 }
 
-// An issue depends on several books, so none may change until it's saved. Other runs share the
-// lock.
-pub fn Shelf.lock_books(self, shared: Bool) -> io.Lock {
-  io.lock("{@books}/", shared: shared) catch io.Error { reason: :missing, .. } {
-    fail @why_no_book()
-  }
-}
-
-// The issued months if this is the next month, and otherwise none of them.
-pub fn Shelf.months_to_adjust(self) -> List<IssuedMonth> {
-  previous = @of(@period.plus_months(-1) else return [])
-  if not previous.may_be_issued() { return [] }
-
-  for shelf in reverse @every_month() {
-    if shelf.period > previous.period and shelf.read_issued() is not none { return [] }
-  }
-
-  if previous.read_issued() is none { [] } else { @issued_months() }
-}
-
-// Oldest first. Fails if there's a gap, since what the missing month carried would be carried
-// again.
-fn Shelf.issued_months(self) -> List<IssuedMonth> {
-  var issued = List<IssuedMonth>()
-  for shelf in @every_month() {
-    book = shelf.read_issued() else continue
-    if issued.last()?.period.plus_months(1) is some(next) and next != shelf.period {
-      fail error.other("there's no issued book for {next}, though months on both sides are issued")
-    }
-
-    issued.push(IssuedMonth {
-      period: shelf.period,
-      lines: book.month.product_lines(),
-      estimates: book.month.estimates(),
-      reported: book.issue.reported,
-    })
-  }
-
-  issued
-}
-
-// The shelves of all the months that have folders, oldest first.
-fn Shelf.every_month(self) -> List<Shelf> {
-  periods = io.list_names(@books).filter_map(name => YearMonth.parse(name))
-  periods.sorted().map(period => @of(period))
-}
-
 // An issued month as it now stands, and its issue.
 pub data IssuedBook { month: Month, issue: Issue }
 
@@ -265,7 +221,7 @@ Cover is Json
 
 // A book that can't be read may have been issued only if it has a marker. Without that, an office
 // that never issues would be stopped by another month's damaged book.
-fn Shelf.may_be_issued(self) -> Bool {
+pub fn Shelf.may_be_issued(self) -> Bool {
   if io.exists(@marker()) { return true }
   cover = json.decode<Cover>(io.read(@file())) catch _ { return false }
   cover.issue is not none

@@ -2,6 +2,7 @@ import system { FakeDisk }
 import ./month { Unapprovable, Uncounted }
 import ./plan { Plan }
 import ./samples { firm, january, month_with, offers }
+import ./series
 
 with Fs, Disk, FileInfo, FileControl = FakeDisk.new()
 
@@ -90,7 +91,7 @@ test "an approval that was saved with no mark gains none, though its withdrawal 
 test "a book that the first version saved isn't issued" {
   io.make_folders(shelf().folder())
   io.save(shelf().file(), first_book)
-  expect shelf().read().issue is none and shelf().issued_months().is_empty()
+  expect shelf().read().issue is none and series.issued_months(shelf()).is_empty()
 }
 
 // ## A book's month

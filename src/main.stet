@@ -16,6 +16,7 @@ import ./month { Month }
 import ./plan
 import ./progress
 import ./readings { Person }
+import ./series
 import ./statement
 
 // Nothing writes to the books without taking its turn, and only a close draws on the estimates.
@@ -23,9 +24,9 @@ claim never uses files except [
   files.read,
   Shelf.begin,
   Shelf.change_in_steps,
-  Shelf.issue,
   Shelf.lock_books,
   Shelf.lock_for_gathering,
+  series.issue,
 ]
 
 claim never uses plan.Plan.estimates except [gather.post_arrivals]
@@ -126,7 +127,7 @@ fn statement_text(shelf: Shelf, view: View) -> Text {
 }
 
 fn unissued_statement(shelf: Shelf, month: Month) -> Text {
-  statement.render(shelf.period, month, shelf.months_to_adjust())
+  statement.render(shelf.period, month, series.months_to_adjust(shelf))
 }
 
 fn exit_code(month: Month) -> u8 {
@@ -142,7 +143,7 @@ fn run(options: Options) -> u8 {
     :correct(period, figures, signed) => return correct(options.shelf(period), figures, signed.by)
     :estimate(period, figures, signed) => return estimate(options.shelf(period), figures, signed.by)
     :issue(period, signed) =>
-      io.write_stdout(journal.describe(options.shelf(period).issue(signed.by)))
+      io.write_stdout(journal.describe(series.issue(options.shelf(period), signed.by)))
     :journal(period) => io.write_stdout(journal.render(options.shelf(period).read().journal))
   }
 
