@@ -1,5 +1,6 @@
 // What a close or a refresh has gathered for a month, and how the month takes it.
-import ./month { Month, Offer, TooLarge, Uncounted }
+import ./month { Month, Offer, Uncounted }
+import ./size_limit { TooLarge }
 import ./systems { Answer }
 
 // Offers go by figure, and uncounted names by system, so that a later one replaces an earlier.
