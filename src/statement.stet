@@ -24,52 +24,50 @@ pub fn render_issued(period: YearMonth, month: Month, earlier: [IssuedMonth], by
 fn title(period: YearMonth, status: Str) -> Text { "Cost statement for {period}: {status}\n" }
 
 fn body(month: Month, earlier: [IssuedMonth]) -> Text {
-  ledger = month.ledger
-  var text = unicode.format_table(total_rows(month), [:left, :right])
-  text += from_issued_months(month, earlier)
-
-  estimates = month.estimates().map(each => estimate_row(each.figure.name, each))
-  if estimates.is_empty() {
-    text += "\nEstimates to correct next month: none\n"
-  } else {
-    text += "\nEstimates to correct next month (* marks what rests on one)\n"
-    text += unicode.format_table(estimates, [:left, :right])
-  }
-
-  if not ledger.is_closed() {
-    text += "\nHeld up because\n"
-    for reason in holdups(ledger) { text += "  {reason}\n" }
-  }
-
-  uncounted = uncounted_figures(month)
-  if not uncounted.is_empty() {
-    text += "\nSent but not counted\n"
-    for figure in uncounted { text += "  {figure}\n" }
-  }
-
-  text
+  totals(month)
+    + from_issued_months(month, earlier)
+    + estimates_to_correct(month)
+    + section("Held up because", indented(holdups(month.ledger)))
+    + section("Sent but not counted", indented(uncounted_figures(month)))
 }
 
-fn total_rows(month: Month) -> List<Row> {
-  var product_lines = List<Row>(), departments = List<Row>()
+// A section that has no lines is left out.
+fn section(heading: Str, lines: Str) -> Text {
+  if lines.is_empty() { "" } else { "\n{heading}\n{lines}\n" }
+}
+
+fn aligned(rows: [Row]) -> Text {
+  unicode.format_table(rows, [:left, :right]).trim_suffix("\n")
+}
+
+fn indented(lines: [Text]) -> Text {
+  if lines.is_empty() { "" } else { "  " + lines.join("\n  ") }
+}
+
+fn totals(month: Month) -> Text {
+  var rows = total_rows(month, of_product_lines: true)
+  departments_at = rows.size
+  rows += total_rows(month, of_product_lines: false)
+  reconciliation_at = rows.size
+  rows += reconciliation_rows(month.ledger)
+  end = rows.size
+
+  // These three sections share their columns, and the first is at least as wide as this heading.
+  rows.push(["Product lines"])
+  text = aligned(rows)
+  lines = text.lines()
+  section("Product lines", lines[..departments_at].join("\n"))
+    + section("Departments", lines[departments_at..reconciliation_at].join("\n"))
+    + section("Reconciliation", lines[reconciliation_at..end].join("\n"))
+}
+
+fn total_rows(month: Month, of_product_lines: Bool) -> List<Row> {
+  var rows = List<Row>()
   for at, center in month.ledger.layout.centers {
-    edit rows = if center.is_product_line() { product_lines } else { departments }
-    rows += center_rows(month, at)
+    if center.is_product_line() == of_product_lines { rows += center_rows(month, at) }
   }
 
-  section("Product lines", product_lines)
-    + section("Departments", departments)
-    + section("Reconciliation", reconciliation_rows(month.ledger))
-}
-
-fn section(title: Str, take rows: List<Row>) -> List<Row> {
-  heading: List<Row> = [[], [title]]
-  if rows.is_empty() { rows } else { heading + rows }
-}
-
-// A section that's aligned by itself.
-fn own_table(heading: Str, rows: [Row]) -> Text {
-  if rows.is_empty() { "" } else { "\n{heading}\n{unicode.format_table(rows, [:left, :right])}" }
+  rows
 }
 
 // A center's total, and below it the postings that make it up.
@@ -110,6 +108,12 @@ fn amount_row(take label: Text, amount: Amount?) -> Row {
   [label, known.number(), if known.is_estimated { "*" } else { "" }]
 }
 
+fn estimates_to_correct(month: Month) -> Text {
+  rows = month.estimates().map(each => estimate_row(each.figure.name, each))
+  if rows.is_empty() { return "\nEstimates to correct next month: none\n" }
+  section("Estimates to correct next month (* marks what rests on one)", aligned(rows))
+}
+
 fn estimate_row(label: Str, estimate: Estimated) -> Row {
   [
     "  {label}",
@@ -126,9 +130,9 @@ fn from_issued_months(month: Month, earlier: [IssuedMonth]) -> Text {
     issued.estimates.map(each => estimate_row("{each.figure.name} for {issued.period}", each))
   })
 
-  own_table("Adjustments from issued months", adjusted)
-    + own_table("To report", rows_to_report(month, due))
-    + own_table("Estimates still owed from issued months", owed)
+  section("Adjustments from issued months", aligned(adjusted))
+    + section("To report", aligned(rows_to_report(month, due)))
+    + section("Estimates still owed from issued months", aligned(owed))
 }
 
 fn rows_to_report(month: Month, due: [Adjustment]) -> List<Row> {

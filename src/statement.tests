@@ -1,3 +1,4 @@
+import ./plan { Expense, Plan }
 import ./samples { january, month_with, offers, payroll, works }
 
 const period = YearMonth { year: 2027, month: 1 }
@@ -48,6 +49,12 @@ test "an open month names the figures that it lacks, and shows no partial total"
   expect text.starts_with("Cost statement for 2027-01: NOT CLOSED\n")
   expect text.contains("\n  pumps          waiting\n") and not text.contains("Reconciliation")
   expect text.ends_with("Held up because\n  gas hasn't come from utility\n")
+}
+
+test "amounts stand to the right of the first heading, however short the names are" {
+  gas = Expense { name: "gas", system: "utility", to: "pumps" }
+  month = Month(Plan { expenses: [gas], product_lines: ["pumps"] }.layout())
+  expect render(period, month).contains("\nProduct lines\n  pumps        waiting\n")
 }
 
 test "a cost that nobody used keeps the month open" {
