@@ -11,6 +11,7 @@ import ./books { Saved, Shelf }
 import ./clerk
 import ./config { Config, PlanFile }
 import ./gather
+import ./issuing { Issue }
 import ./journal
 import ./month { Month }
 import ./plan
@@ -84,38 +85,8 @@ fn close(shelf: Shelf) -> u8 {
 // Someone may have issued the month while it was being gathered.
 fn closing_statement(shelf: Shelf, month: Month) -> (Text, u8) {
   _turn = shelf.lock_books(shared: true)
-  if shelf.read_issued()?.issue is some(issue) { return (issue.statement, 0) }
-  (unissued_statement(shelf, month), exit_code(month))
-}
-
-fn report_correction<R>(period: YearMonth, saved: Saved<R>) {
-  io.write_stdout(journal.describe(saved.changes()))
-  for reason in statement.holdups(saved.month.ledger) {
-    io.print_error("{period} isn't closed: {reason}")
-  }
-}
-
-fn refresh(shelf: Shelf) -> u8 {
-  refreshed = gather.refresh(shelf, load_config().systems)
-  report_correction(shelf.period, refreshed.saved)
-  if refreshed.had_problems { 1 } else { exit_code(refreshed.saved.month) }
-}
-
-fn correct(shelf: Shelf, figures: [Text], by: Person) -> u8 {
-  saved = shelf.change((edit month) => clerk.correct(edit month, figures, by))
-  report_correction(shelf.period, saved)
-  exit_code(saved.month)
-}
-
-fn estimate(shelf: Shelf, figures: [Text], by: Person) -> u8 {
-  saved = shelf.change((edit month) => clerk.estimate(edit month, figures, by))
-  report_correction(shelf.period, saved)
-  exit_code(saved.month)
-}
-
-fn approve(shelf: Shelf, totals: [Text], by: Person) {
-  saved = shelf.change((edit month) => clerk.approve(edit month, totals, by))
-  io.write_stdout(journal.describe(saved.changes()))
+  issue = shelf.read_issued()?.issue
+  (full_statement(shelf, month, issue), if issue is none { exit_code(month) } else { 0 })
 }
 
 fn statement_text(shelf: Shelf, view: View) -> Text {
@@ -123,11 +94,42 @@ fn statement_text(shelf: Shelf, view: View) -> Text {
 
   _turn = shelf.lock_books(shared: true)
   book = shelf.read()
-  book.issue?.statement else unissued_statement(shelf, book.month)
+  full_statement(shelf, book.month, book.issue)
 }
 
-fn unissued_statement(shelf: Shelf, month: Month) -> Text {
-  statement.render(shelf.period, month, series.months_to_adjust(shelf))
+// The statement as it was issued, or else with what's due from the issued months. The caller has to
+// hold the lock on the books, from before it read the issue.
+fn full_statement(shelf: Shelf, month: Month, issue: Issue?) -> Text {
+  issue?.statement else statement.render(shelf.period, month, series.months_to_adjust(shelf))
+}
+
+fn refresh(shelf: Shelf) -> u8 {
+  refreshed = gather.refresh(shelf, load_config().systems)
+  code = report_correction(shelf, refreshed.saved)
+  if refreshed.had_problems { 1 } else { code }
+}
+
+fn correct(shelf: Shelf, figures: [Text], by: Person) -> u8 {
+  report_correction(shelf, shelf.change((edit month) => clerk.correct(edit month, figures, by)))
+}
+
+fn estimate(shelf: Shelf, figures: [Text], by: Person) -> u8 {
+  report_correction(shelf, shelf.change((edit month) => clerk.estimate(edit month, figures, by)))
+}
+
+fn approve(shelf: Shelf, totals: [Text], by: Person) {
+  saved = shelf.change((edit month) => clerk.approve(edit month, totals, by))
+  io.write_stdout(journal.describe(saved.changes()))
+}
+
+// Prints what changed and anything that keeps the month open, and returns the exit code.
+fn report_correction<R>(shelf: Shelf, saved: Saved<R>) -> u8 {
+  io.write_stdout(journal.describe(saved.changes()))
+  for reason in statement.holdups(saved.month.ledger) {
+    io.print_error("{shelf.period} isn't closed: {reason}")
+  }
+
+  exit_code(saved.month)
 }
 
 fn exit_code(month: Month) -> u8 {
