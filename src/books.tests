@@ -1,7 +1,7 @@
 import system { FakeDisk }
 import ./month { Unapprovable, Uncounted }
 import ./plan { Plan }
-import ./samples { firm, january, month_with, offers }
+import ./helpers/samples { firm, january, month_with, offers }
 import ./series
 
 with Fs, Disk, FileInfo, FileControl = FakeDisk.new()

@@ -1,4 +1,4 @@
-import ./samples { approve_all, january, month_with, offers }
+import ./helpers/samples { approve_all, january, month_with, offers }
 
 fn lines_after(correction: Str) -> Text {
   var was = month_with(january)

@@ -1,4 +1,4 @@
-import ./samples
+import ./helpers/samples
 
 // A layout's parts, without its rules.
 data Draft is Json { figures: List<Figure>, centers: List<Center> }

@@ -1,5 +1,5 @@
 import ./readings { Origin }
-import ./samples
+import ./helpers/samples
 
 fn Ledger.enter(edit self, words: Str, origin: Origin = :system) {
   var readings = @readings

@@ -1,11 +1,12 @@
 // These tests run the real main against the example firm's three systems, on a simulated disk,
 // network and clock. The utility's cutoff is 3 s, and the others' is 10 s.
+import tasks
 import server/scenarios {
   CommandResult, FakeResponse, PeerRequest, PeerResponse, Peers, check_all_or_nothing,
   check_concurrent, peer_address, run_command, set_peer, start_command, wait, write_file,
 }
-import tasks
-import ./samples { january, month_with }
+import ./helpers/running { refusal }
+import ./helpers/samples { january, month_with }
 
 with scenarios
 
@@ -50,10 +51,6 @@ fn at_the_firm(scene: fn()) {
 // The statement of a month whose systems sent these figures.
 fn statement_of(words: Str) -> Text {
   statement.render(YearMonth { year: 2027, month: 1 }, month_with(words))
-}
-
-fn refusal(message: Str) -> CommandResult {
-  CommandResult { exit_code: 2, stderr: "costclose: {message}\n" }
 }
 
 // Returns the result of a close, and how many whole seconds it took.

@@ -8,7 +8,7 @@ import ./journal
 import ./month { Month, Offer, Unrevisable }
 import ./plan { Department, Expense, Measure, Plan, Receiver }
 import ./readings { Origin, Reading, Used, Value }
-import ./samples
+import ./helpers/samples
 import ./statement
 
 // ## Generated firms

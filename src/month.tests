@@ -1,4 +1,4 @@
-import ./samples { approve_all, january, month_with, offers }
+import ./helpers/samples { approve_all, january, month_with, offers }
 
 // Approves all of January, corrects it, and lists the totals that lose their approval.
 fn withdrawn_by(correction: Str) -> Text {

@@ -1,4 +1,4 @@
-import ./samples
+import ./helpers/samples
 
 // Says what's wrong with the example's plan once it has been edited.
 fn problem(original: Str, edited: Str) -> Text? {

@@ -1,5 +1,5 @@
 import ./plan { Expense, Plan }
-import ./samples { january, month_with, offers, payroll, works }
+import ./helpers/samples { january, month_with, offers, payroll, works }
 
 const period = YearMonth { year: 2027, month: 1 }
 

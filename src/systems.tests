@@ -1,4 +1,4 @@
-import ./samples { firm, offers }
+import ./helpers/samples { firm, offers }
 
 fn ask_works(status: u16, body: Str) -> Answer {
   var http = web.FakeHttp { replies: [web.reply(status, body)] }

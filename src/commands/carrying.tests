@@ -2,9 +2,9 @@
 // books, with a slow model of four months. The model calls none of the program's code.
 import io
 import server/scenarios { run_command, set_peer, write_file }
-import ./account { Money }
-import ./issuing { rows }
-import ./office { at_the_office, plan_text, printed }
+import ../account { Money }
+import ../helpers/office { at_the_office, plan_text }
+import ../helpers/running { adjusted, owed, printed, rows }
 
 with scenarios
 
@@ -265,10 +265,10 @@ fn compare(months: [Costs]) {
     }
 
     due = due_in(months, at)
-    expect rows(text, "Adjustments from issued months")
+    expect rows(text, adjusted)
       == due.map(each => "{each.line} for {periods[each.from]} {shown(each.total)}")
     expect rows(text, "To report") == rows_to_report(month, due)
-    expect rows(text, "Estimates still owed from issued months") == owed_in(months, at)
+    expect rows(text, owed) == owed_in(months, at)
   }
 }
 

@@ -1,12 +1,16 @@
 // Issuing months with the real main. No system answers, so each month closes on its estimates.
 import io
+import tasks
 import server/scenarios {
   CommandResult, FakeResponse, PeerRequest, Peers, check_all_or_nothing, check_concurrent,
   power_loss, read_file, run_command, start_command, wait, write_file,
 }
-import tasks
-import ./account { Money }
-import ./office { at_the_office, february_commands, plan_text, printed, refusal }
+import ../account { Money }
+import ../helpers/office {
+  at_the_office, close_and_approve, close_and_issue, close_without_hours, expect_not_issued,
+  february_commands, plan_text, write_february_plan,
+}
+import ../helpers/running { adjusted, amount_under, book_of, owed, printed, refusal, rows }
 
 with scenarios
 
@@ -20,23 +24,6 @@ Systems is Peers {
 }
 
 with Peers = Systems {}
-
-fn close_and_approve(period: Str) {
-  _ = printed("close {period}")
-  _ = printed("approve {period} pumps=300.00 valves=600.00 repairs=500.00 --by Ruth")
-}
-
-fn close_and_issue(period: Str) {
-  close_and_approve(period)
-  expect printed("issue {period} --by Ruth") == "issue {period} (Ruth)\n"
-}
-
-fn expect_refused(period: Str, reasons: Str) {
-  book = read_file("books/{period}/book.json")
-  names = io.list_names("books/{period}")
-  expect run_command("issue {period} --by Ruth") == refusal("{period} can't be issued: {reasons}")
-  expect read_file("books/{period}/book.json") == book and io.list_names("books/{period}") == names
-}
 
 // ## An issued month
 
@@ -125,16 +112,6 @@ fn correct_january_late() {
   write_february_plan()
 }
 
-// February has other estimates, and no repairs.
-pub fn write_february_plan() {
-  february = plan_text()
-    .replace(`"value": 900`, `"value": 1200`)
-    .replace(`"value": 500`, `"value": 450`)
-    .replace(`"to": "repairs"`, `"to": "valves"`)
-    .replace(`, "repairs"]`, "]")
-  write_file("plan.json", february)
-}
-
 fn close_and_approve_later(period: Str) {
   _ = printed("close {period}")
   _ = printed("approve {period} pumps=400.00 valves=1250.00 --by Ruth")
@@ -146,21 +123,12 @@ fn issue_february() -> Text {
   printed("issue 2027-02 --by Ruth")
 }
 
-// The rows under a heading, with single spaces. It's empty if there's no such section.
-pub fn rows(text: Str, heading: Str) -> List<Text> {
-  rest = text.cut_text("\n{heading}\n").1 else return []
-  rest.cut_text("\n\n").0.lines().map(row => row.words().list().join(" "))
-}
-
-const adjusted = "Adjustments from issued months"
-const owed = "Estimates still owed from issued months"
-
 test "late corrections are carried once, when their lines are approved again" {
   at_the_office(() => {
     correct_january_late()
     close_and_approve_later("2027-02")
     _ = printed("approve 2027-01 valves=620.00 --by Ruth")
-    expect_refused(
+    expect_not_issued(
       "2027-02",
       "pumps for 2027-01 isn't approved; repairs for 2027-01 isn't approved",
     )
@@ -276,7 +244,10 @@ test "differences that come after an issue fall to the month after" {
 
     close_and_approve_later("2027-03")
     _ = printed("approve 2027-02 valves=1255.00 --by Ruth")
-    expect_refused("2027-03", "pumps for 2027-01 isn't approved; valves for 2027-01 isn't approved")
+    expect_not_issued(
+      "2027-03",
+      "pumps for 2027-01 isn't approved; valves for 2027-01 isn't approved",
+    )
 
     _ = printed("correct 2027-01 area-pumps=1 area-valves=2 --by Tom")
     _ = printed("approve 2027-01 pumps=300.00 valves=600.00 --by Ruth")
@@ -349,20 +320,18 @@ test "a month is issued once, when each of its product lines is approved" {
 
     _ = printed("close 2027-01")
     _ = printed("approve 2027-01 heating=900.00 valves=600.00 --by Ruth")
-    expect_refused("2027-01", "pumps isn't approved; repairs isn't approved")
+    expect_not_issued("2027-01", "pumps isn't approved; repairs isn't approved")
 
     close_and_issue("2027-01")
-    expect_refused("2027-01", "Ruth has issued it already")
+    expect_not_issued("2027-01", "Ruth has issued it already")
   })
 }
 
 test "an open month isn't issued, even if every product line is approved" {
   at_the_office(() => {
-    unused = `"usage": [{"name": "hours", "system": "works"},`
-    write_file("plan.json", plan_text().replace(`"usage": [`, unused))
-    expect run_command("close 2027-01").exit_code == 1
+    close_without_hours()
     _ = printed("approve 2027-01 pumps=300.00 valves=600.00 repairs=500.00 --by Ruth")
-    expect_refused("2027-01", "it isn't closed, as hours hasn't come from works")
+    expect_not_issued("2027-01", "it isn't closed, as hours hasn't come from works")
   })
 }
 
@@ -371,7 +340,7 @@ test "the first month issued may be any, and after that only the next" {
     for period in ["2026-11", "2027-02", "2028-01"] { close_and_approve(period) }
     close_and_issue("2026-12")
     for period in ["2026-11", "2027-02", "2028-01"] {
-      expect_refused(period, "the latest issued month is 2026-12, so the next is 2027-01")
+      expect_not_issued(period, "the latest issued month is 2026-12, so the next is 2027-01")
     }
 
     close_and_issue("2027-01")
@@ -383,7 +352,7 @@ test "the calendar's first and last months can be issued" {
   at_the_office(() => {
     close_and_issue("9999-12")
     close_and_approve("0001-01")
-    expect_refused("0001-01", "no month comes after 9999-12")
+    expect_not_issued("0001-01", "no month comes after 9999-12")
 
     io.rename("books/9999-12", "set-aside")
     close_and_issue("0001-01")
@@ -391,8 +360,6 @@ test "the calendar's first and last months can be issued" {
 }
 
 // ## Missing books
-
-fn book_of(period: Str) -> Path { "books/{period}/book.json" }
 
 type Loss =
   | folder_moved
@@ -439,7 +406,7 @@ test "a lost book is in the way, unless its folder was moved away and is the old
       _ = printed("statement 2027-04 --current")
       expect read_file("books/2027-04/book.json") == april
     } else if period == "2027-03" {
-      expect_refused("2027-04", "the latest issued month is 2027-02, so the next is 2027-03")
+      expect_not_issued("2027-04", "the latest issued month is 2027-02, so the next is 2027-03")
       close_and_issue("2027-03")
     } else {
       close_and_issue("2027-04")
@@ -587,7 +554,7 @@ test "a book that's put back in a new folder is still issued" {
 
     expect printed("close 2027-01") == january_as_issued
     close_and_approve("2027-03")
-    expect_refused("2027-03", "the latest issued month is 2027-01, so the next is 2027-02")
+    expect_not_issued("2027-03", "the latest issued month is 2027-01, so the next is 2027-02")
   })
 }
 
@@ -616,13 +583,6 @@ fn ready_to_issue(scene: fn()) {
     _ = printed("approve 2027-01 pumps=310.00 valves=620.00 repairs=480.00 --by Ruth")
     for period in ["2027-02", "2027-03"] { close_and_approve_later(period) }
     scene()
-  })
-}
-
-// What a product line has under a heading, in all of its rows.
-fn amount_under(text: Str, heading: Str, line: Str) -> Money {
-  rows(text, heading).filter(row => row.starts_with("{line} ")).sum(row => {
-    row.words().filter_map(word => Money.read(word)).first() else panic("the row has an amount")
   })
 }
 

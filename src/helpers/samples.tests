@@ -1,11 +1,11 @@
 // The example firm, for other tests to share.
 import json
-import ./layout { Layout }
-import ./month { Month, Offer }
-import ./plan { Plan }
-import ./readings { Origin, Reading, parse_value }
+import ../layout { Layout }
+import ../month { Month, Offer }
+import ../plan { Plan }
+import ../readings { Origin, Reading, parse_value }
 
-const plan_bytes: [u8] = embed "../example/plan.json"
+const plan_bytes: [u8] = embed "../../example/plan.json"
 
 pub fn plan_text() -> Text { plan_bytes.utf8_lossy() }
 pub fn firm() -> Layout { json.decode<Plan>(plan_bytes).layout() }

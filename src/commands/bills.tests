@@ -5,10 +5,9 @@ import server/scenarios {
   CommandResult, FakeResponse, HostProcess, PeerRequest, Peers, peer_address, run_command,
   start_command, wait, write_file,
 }
-import ./account { Money }
-import ./issuing { rows }
-import ./main
-import ./office { printed, refusal }
+import ../account { Money }
+import ../main
+import ../helpers/running { book_of, printed, refusal, rows }
 
 with scenarios
 
@@ -268,15 +267,13 @@ test "whatever systems send, just the largest changed expenses are left out" (
 
 // ## A backup that's put back
 
-const book: Path = "books/2027-01/book.json"
-
 // Starts a close, copies its book at one time, and puts the copy back at another.
 fn close_with_backup(copied: Duration, put_back: Duration) -> HostProcess {
   closing = start_command("close 2027-01")
   wait(copied)
-  backup = io.read(book)
+  backup = io.read(book_of("2027-01"))
   wait(put_back - copied)
-  io.save(book, backup)
+  io.save(book_of("2027-01"), backup)
   closing
 }
 
@@ -306,10 +303,10 @@ test "a backup undoes a mistaken correction, and the bill that it overruled is t
   with_bills([gas, sent_bill("vans", "works", none, "500.00", from: 5500ms)], () => {
     closing = start_command("close 2027-01")
     wait(500ms)
-    backup = io.read(book)
+    backup = io.read(book_of("2027-01"))
     _ = run_command("correct 2027-01 gas=1.00 --by Tom")
     wait(3s)
-    io.save(book, backup)
+    io.save(book_of("2027-01"), backup)
     expect closing.wait_for_exit(3s) == 0 and pumps(closing.stdout()) == "1430.00"
   })
 }

@@ -2,7 +2,7 @@
 import json
 import sim
 import server/scenarios { FakeResponse, PeerRequest, Peers, peer_address, run_command, write_file }
-import ./main
+import ../main
 
 with scenarios
 

@@ -1,9 +1,10 @@
 // What the office is told, by the real main, at a firm that's small enough to check by eye.
 import server/scenarios {
-  CommandResult, FakeResponse, PeerRequest, Peers, peer_address, read_file, run_command, set_peer,
-  start_command, wait, write_file,
+  CommandResult, FakeResponse, PeerRequest, Peers, read_file, run_command, set_peer, start_command,
+  wait, write_file,
 }
-import ./main
+import ../helpers/office { at_the_office, february_commands, plan_text }
+import ../helpers/running { printed, refusal }
 
 with scenarios
 
@@ -20,53 +21,6 @@ Systems is Peers {
 with Peers = Systems {}
 
 const works_figures = `"vans": 500.00, "area-pumps": 1, "area-valves": 2`
-
-pub fn plan_text() -> Text {
-  text = """
-    \{
-      'poll_seconds': 1,
-      'systems': [
-        \{'name': 'utility', 'url': '{peer_address("utility")}', 'cutoff_seconds': 0.2,
-          'ignore': ['water']\},
-        \{'name': 'works', 'url': '{peer_address("works")}', 'cutoff_seconds': 0.2\}
-      ],
-      'expenses': [
-        \{'name': 'gas', 'system': 'utility', 'to': 'heating', {estimate(900)}\},
-        \{'name': 'vans', 'system': 'works', 'to': 'repairs', {estimate(500)}\}
-      ],
-      'usage': [
-        \{'name': 'area-pumps', 'system': 'works', {estimate(1)}\},
-        \{'name': 'area-valves', 'system': 'works', {estimate(2)}\}
-      ],
-      'departments': [\{
-        'name': 'heating',
-        'spread': [\{'to': 'pumps', 'by': 'area-pumps'\}, \{'to': 'valves', 'by': 'area-valves'\}]
-      \}],
-      'product_lines': ['pumps', 'valves', 'repairs']
-    \}
-    """
-  text.replace("'", `"`)
-}
-
-fn estimate(value: Int) -> Text {
-  "\"estimate\": \{\"value\": {value}, \"approved_by\": \"Ruth\"\}"
-}
-
-pub fn at_the_office(scene: fn()) {
-  plan = plan_text()
-  scenarios.run(main.main, autostart: false, files: [("plan.json", plan)], scene)
-}
-
-// What a command prints, which has to succeed.
-pub fn printed(command: Str) -> Text {
-  outcome = run_command(command)
-  expect outcome.exit_code == 0
-  outcome.stdout
-}
-
-pub fn refusal(message: Str) -> CommandResult {
-  CommandResult { exit_code: 2, stderr: "costclose: {message}\n" }
-}
 
 // ## Figures that are sent but not counted
 
@@ -176,17 +130,6 @@ test "approvals and withdrawals are marked, and the journal keeps them as they w
 }
 
 // ## A book in the wrong month
-
-pub const february_commands: List<Text> = [
-  "close 2027-02",
-  "statement 2027-02",
-  "approve 2027-02 pumps=300.00 --by Ruth",
-  "refresh 2027-02",
-  "correct 2027-02 gas=930.00 --by Tom",
-  "estimate 2027-02 gas=960.00 --by Tom",
-  "issue 2027-02 --by Ruth",
-  "journal 2027-02",
-]
 
 test "every command refuses January's book in February's folder, and leaves it untouched" {
   at_the_office(() => {

@@ -6,7 +6,7 @@ import time
 import server/scenarios {
   FakeResponse, PeerRequest, Peers, peer_address, run_command, set_disk_fault, start_command, wait,
 }
-import ./main
+import ../main
 
 with scenarios
 

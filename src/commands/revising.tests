@@ -4,8 +4,10 @@ import server/scenarios {
   CommandResult, FakeResponse, PeerRequest, Peers, check_all_or_nothing, check_concurrent,
   read_file, run_command, start_command, wait, write_file,
 }
-import ./issuing { rows, write_february_plan }
-import ./office { at_the_office, plan_text, printed, refusal }
+import ../helpers/office {
+  at_the_office, close_and_approve, close_without_hours, plan_text, write_february_plan,
+}
+import ../helpers/running { expect_refused, owed, printed, rows }
 
 with scenarios
 
@@ -21,29 +23,15 @@ Systems is Peers {
 
 with Peers = Systems {}
 
-fn close_and_approve() {
-  _ = printed("close 2027-01")
-  _ = printed("approve 2027-01 pumps=300.00 valves=600.00 repairs=500.00 --by Ruth")
-}
-
-// The hours have no estimate, so the month stays open.
-fn close_without_hours() {
-  hours = `"usage": [{"name": "hours", "system": "works"},`
-  write_file("plan.json", plan_text().replace(`"usage": [`, hours))
-  expect run_command("close 2027-01").exit_code == 1
-}
-
-fn expect_refused(figures: Str, message: Str) {
-  book = read_file("books/2027-01/book.json")
-  expect run_command("estimate 2027-01 {figures} --by Tom") == refusal(message)
-  expect read_file("books/2027-01/book.json") == book
+fn expect_not_revised(figures: Str, message: Str) {
+  expect_refused("estimate", "2027-01", "{figures} --by Tom", message)
 }
 
 // ## A revision
 
 test "a revision is one correction and needs no plan, whether or not the month is issued" {
   at_the_office(() => {
-    close_and_approve()
+    close_and_approve("2027-01")
     if each(true, false) { _ = printed("issue 2027-01 --by Ruth") }
     io.remove("plan.json")
 
@@ -95,7 +83,7 @@ test "a revision is one correction and needs no plan, whether or not the month i
 
 test "usage that's revised in the same proportions redoes nothing, and withdraws nothing" {
   at_the_office(() => {
-    close_and_approve()
+    close_and_approve("2027-01")
     expect printed("estimate 2027-01 area-valves=3 area-pumps=1.5 --by Tom") == """
       figure area-pumps = 1.5 (estimate approved by Tom)
       figure area-valves = 3 (estimate approved by Tom)
@@ -106,7 +94,7 @@ test "usage that's revised in the same proportions redoes nothing, and withdraws
 
 test "a revision that strands a cost opens the month again, and another can close it" {
   at_the_office(() => {
-    close_and_approve()
+    close_and_approve("2027-01")
     outcome = run_command("estimate 2027-01 area-pumps=0 area-valves=0 --by Tom")
     expect outcome.exit_code == 1
     expect outcome.stderr
@@ -137,7 +125,7 @@ test "a revised estimate outlasts a later close, and gives way to the bill" {
 
 test "the next month shows a revision, and its estimate is owed until the bill comes" {
   at_the_office(() => {
-    close_and_approve()
+    close_and_approve("2027-01")
     _ = printed("issue 2027-01 --by Ruth")
     issued = printed("statement 2027-01")
     _ = printed("estimate 2027-01 gas=960.00 vans=500.00 --by Tom")
@@ -174,7 +162,6 @@ test "the next month shows a revision, and its estimate is owed until the bill c
     Peers.sends["works"] = ""
     expect printed("refresh 2027-01") == "figure gas = 960.00 (from its system)\n"
     billed = printed("statement 2027-02")
-    owed = "Estimates still owed from issued months"
     expect billed.cut_text(owed).0 == february.cut_text(owed).0
     expect rows(billed, owed) == rows(february, owed)[1..]
     expect printed("statement 2027-01") == issued
@@ -185,23 +172,26 @@ test "the next month shows a revision, and its estimate is owed until the bill c
 
 test "a figure that has no value yet can't be revised" {
   at_the_office(() => {
-    expect_refused("gas=960.00", "there's no book for 2027-01, so run close first")
+    expect_not_revised("gas=960.00", "there's no book for 2027-01, so run close first")
     close_without_hours()
-    expect_refused("gas=960.00 hours=8", "hours has no value yet, so there's no estimate to revise")
+    expect_not_revised(
+      "gas=960.00 hours=8",
+      "hours has no value yet, so there's no estimate to revise",
+    )
   })
 }
 
 test "a revision never replaces a real figure, even with the same number" {
   at_the_office(() => {
     Peers.sends["utility"] = `"gas": 900.00`
-    close_and_approve()
+    close_and_approve("2027-01")
     _ = printed("correct 2027-01 area-pumps=1 --by Ruth")
-    expect_refused(
+    expect_not_revised(
       "vans=450.00 gas={each(900, 960)}",
       "gas is 900.00 (from its system), and an estimate can't replace a real figure",
     )
 
-    expect_refused(
+    expect_not_revised(
       "vans=450.00 area-pumps={each(1, 2)}",
       "area-pumps is 1 (entered by Ruth), and an estimate can't replace a real figure",
     )
@@ -210,7 +200,7 @@ test "a revision never replaces a real figure, even with the same number" {
 
 test "a revision with a mistake in it is refused as a correction is" {
   at_the_office(() => {
-    close_and_approve()
+    close_and_approve("2027-01")
     book = read_file("books/2027-01/book.json")
     for mistake in [
       "area-pumps=-1", "vans=1.001", "vans=92233720368547758", "gas=1", "tea=1", "vans",
@@ -241,7 +231,7 @@ test "a revision and another command at once act as if one ran after the other" 
   )
 
   at_the_office(() => {
-    close_and_approve()
+    close_and_approve("2027-01")
     Peers.sends["utility"] = `"gas": 930.00`
     Peers.sends["works"] = ""
     if each(true, false) {
@@ -257,7 +247,7 @@ test "a close that's still waiting keeps a revision, which is refused before its
     write_file("plan.json", plan_text().replace(`0.2}`, `5}`))
     closing = start_command("close 2027-01")
     wait(1s)
-    expect_refused("vans=450.00", "vans has no value yet, so there's no estimate to revise")
+    expect_not_revised("vans=450.00", "vans has no value yet, so there's no estimate to revise")
     expect run_command(revise_gas).exit_code == 1
 
     expect closing.wait_for_exit(10s) == 0
@@ -267,7 +257,7 @@ test "a close that's still waiting keeps a revision, which is refused before its
 
 test "whatever fails, a revision is saved whole or not at all" {
   at_the_office(() => {
-    close_and_approve()
+    close_and_approve("2027-01")
     check_all_or_nothing(revise_gas, reads: reads)
   })
 }
