@@ -2,36 +2,27 @@
 // network and clock. The utility's cutoff is 3 s, and the others' is 10 s.
 import tasks
 import server/scenarios {
-  CommandResult, FakeResponse, PeerRequest, PeerResponse, Peers, check_all_or_nothing,
-  check_concurrent, peer_address, run_command, set_peer, start_command, wait, write_file,
+  CommandResult, PeerResponse, Peers, check_all_or_nothing, check_concurrent, peer_address,
+  run_command, set_peer, start_command, wait, write_file,
 }
+import ./helpers/fake_systems { Systems, send }
 import ./helpers/running { refusal }
 import ./helpers/samples { january, month_with }
 
 with scenarios
+with Peers = Systems {}
 
 const system_names: List<Text> = ["utility", "payroll", "works"]
 
-// What each system has ready, in words such as "gas=900", and how long it takes to reply.
-shared type Systems { ready: Map<Text, Text>, delay_ms: Map<Text, Int> = Map(), calls: Int = 0 }
+// What each system has ready, unless a test says otherwise.
+const right: Map<Text, Text> = Map.of_pairs([
+  ("utility", samples.utility),
+  ("payroll", samples.payroll),
+  ("works", samples.works),
+])
 
-Systems is Peers {
-  fn respond(edit self, request: PeerRequest) -> FakeResponse {
-    expect request.route == ["GET", "2027-01.json"]
-    @calls += 1
-    words = @ready.get(request.peer) else panic("the firm has no such system")
-    figures = words.words().map(word => `"` + word.replace("=", `":`)).join(",")
-    delay_ms = @delay_ms.get(request.peer) else 0
-    FakeResponse { body: `{"month":"2027-01","figures":{` + figures + `}}`, delay_ms }
-  }
-}
-
-with Peers = Systems {
-  ready: Map.of_pairs([
-    ("utility", samples.utility),
-    ("payroll", samples.payroll),
-    ("works", samples.works),
-  ]),
+fn send_right_figures() {
+  for name, words in right { send(name, words) }
 }
 
 fn plan_text() -> Text {
@@ -45,7 +36,10 @@ fn plan_text() -> Text {
 
 fn at_the_firm(scene: fn()) {
   plan = plan_text()
-  scenarios.run(main, autostart: false, files: [("plan.json", plan)], scene)
+  scenarios.run(main, autostart: false, files: [("plan.json", plan)], () => {
+    send_right_figures()
+    scene()
+  })
 }
 
 // The statement of a month whose systems sent these figures.
@@ -113,7 +107,7 @@ test "a system whose request timed out is asked again before its cutoff" {
 
 test "a figure with no approved estimate keeps the month open until it has one" {
   at_the_firm(() => {
-    Peers.ready["works"] = samples.works.replace("vans=500", "")
+    send("works", samples.works.replace("vans=500", ""))
     (outcome, seconds) = timed_close()
     expect outcome.exit_code == 1 and seconds == 10
     expect outcome.stdout.ends_with("Held up because\n  vans hasn't come from works\n")
@@ -128,12 +122,11 @@ test "a figure with no approved estimate keeps the month open until it has one" 
 
 test "a second close doesn't keep an estimate because its figure is the slower to arrive" {
   at_the_firm(() => {
-    right = copy Peers.ready
-    Peers.ready["utility"] = ""
-    Peers.ready["works"] = samples.works.replace("vans=500", "")
+    send("utility", "")
+    send("works", samples.works.replace("vans=500", ""))
     expect run_command("close 2027-01").exit_code == 1
 
-    Peers.ready = right
+    send_right_figures()
     Peers.delay_ms["utility"] = 1000
     expect run_command("close 2027-01").stdout == statement_of(january)
   })
@@ -148,11 +141,11 @@ table Trouble | peer: PeerResponse | is_by_hand: Bool | seconds: Int {
 test "a second close waits for one try at most, and not for figures that a person has entered" {
   trouble = each(Trouble.all)
   at_the_firm(() => {
-    Peers.ready["works"] = samples.works.replace("vans=500", "")
+    send("works", samples.works.replace("vans=500", ""))
     _ = run_command("close 2027-01")
     if trouble.is_by_hand { _ = run_command("correct 2027-01 gas=900 --by Tom") }
 
-    Peers.ready["works"] = samples.works
+    send("works", samples.works)
     set_peer("utility", trouble.peer)
     (outcome, seconds) = timed_close()
     expect outcome.stdout == statement_of(january) and seconds == trouble.seconds
@@ -167,20 +160,19 @@ test "a second close gives what the systems have now, whichever of them answers 
 ) {
   at_the_firm(() => {
     write_file("plan.json", plan_text().replace(`"cutoff_seconds": 3`, `"cutoff_seconds": 10`))
-    right = copy Peers.ready
     for at, name in system_names {
       // Without the vans, the month stays open.
       words = right.get(name)?.replace("vans=500", "") else panic("the firm has this system")
-      Peers.ready[name] = match at_first[at] {
+      send(name, match at_first[at] {
         :nothing => ""
         :wrong_figures => words.replace("=", "=777")
         :right_figures => words
-      }
+      })
     }
 
     expect run_command("close 2027-01").exit_code == 1
 
-    Peers.ready = right
+    send_right_figures()
     reply_after(replies)
     (outcome, seconds) = timed_close()
     expect outcome.exit_code == 0 and outcome.stdout == statement_of(january)
@@ -190,7 +182,7 @@ test "a second close gives what the systems have now, whichever of them answers 
 
 test "a figure that's too large to add up counts as missing" {
   at_the_firm(() => {
-    Peers.ready["works"] = "vans=92233720368547758.07 castings=1"
+    send("works", "vans=92233720368547758.07 castings=1")
     outcome = run_command("close 2027-01")
     expect outcome.exit_code == 1
     expect outcome.stderr.contains("works: vans is too large to add up with the other expenses\n")
@@ -283,15 +275,15 @@ test "a correction that strands a cost opens the month again" {
 
 test "a close takes in late figures and other people's work while it waits" {
   at_the_firm(() => {
-    Peers.ready["utility"] = ""
-    Peers.ready["works"] = samples.works.replace("vans=500", "")
+    send("utility", "")
+    send("works", samples.works.replace("vans=500", ""))
     closing = start_command("close 2027-01")
     wait(4s)
     expect run_command("approve 2027-01 heating=900 --by Ruth").exit_code == 0
     expect run_command("close 2027-01")
       == refusal("another run is already gathering the figures for 2027-01")
 
-    Peers.ready["utility"] = "gas=930"
+    send("utility", "gas=930")
     wait(2s)
     expect closing.stderr().contains("utility: withdraw approval of heating at 900.00 * (Ruth)\n")
 
@@ -312,7 +304,7 @@ test "a refresh replaces an estimate once its figure has come" {
     expect early.stderr.starts_with("utility: ")
 
     set_peer("utility", :ok)
-    Peers.ready["utility"] = "gas=930"
+    send("utility", "gas=930")
     expect run_command("refresh 2027-01").exit_code == 0
     expect run_command("statement 2027-01").stdout == statement_of("{january} gas=930")
   })
@@ -322,8 +314,8 @@ test "corrections from two systems that cancel out in a total leave it approved"
   at_the_firm(() => {
     _ = run_command("close 2027-01")
     _ = run_command("approve 2027-01 heating=900 maintenance=3000 pumps=11933.33 --by Ruth")
-    Peers.ready["utility"] = "gas=1200"
-    Peers.ready["payroll"] = "fitters=2600 machinists=7800"
+    send("utility", "gas=1200")
+    send("payroll", "fitters=2600 machinists=7800")
     report = run_command("refresh 2027-01").stdout
     expect report.count("withdraw") == 1 and report.contains("withdraw approval of heating")
   })
@@ -363,7 +355,7 @@ fn plan_with_rent() -> Text {
 
 test "a close that's still waiting doesn't post the gas bill as the new month's rent" {
   at_the_firm(() => {
-    Peers.ready["works"] = "{samples.works} rent=5000"
+    send("works", "{samples.works} rent=5000")
     Peers.delay_ms["utility"] = 900
     earlier = start_command("close 2027-01")
     wait(300ms)
@@ -385,14 +377,14 @@ fn remove_id(book: Path) {
 
 test "a refresh doesn't post the gas bill as the rent of an older book that's put back" {
   at_the_firm(() => {
-    Peers.ready["works"] = "{samples.works} rent=5000"
+    send("works", "{samples.works} rent=5000")
     _ = run_command("close 2027-01")
     write_file("plan.json", plan_with_rent())
     with_rent = run_command("close 2027-01 --books kept").stdout
     remove_id("books/2027-01/book.json")
     remove_id("kept/2027-01/book.json")
 
-    Peers.ready = Map.of_pairs([("utility", "gas=900"), ("payroll", ""), ("works", "")])
+    for name in ["payroll", "works"] { send(name, "") }
     Peers.delay_ms["utility"] = 900
     earlier = start_command("refresh 2027-01")
     wait(300ms)
@@ -418,15 +410,14 @@ test "a month that's begun afresh takes nothing from a run that was under way" (
     if afresh.earlier is :refresh { _ = run_command("close 2027-01") }
 
     // Every figure that the earlier run is sent begins with 777.
-    right = copy Peers.ready
-    for name, words in right { Peers.ready[name] = words.replace("=", "=777") }
+    for name, words in right { send(name, words.replace("=", "=777")) }
     reply_after(afresh.replies)
     earlier = start_command("{afresh.earlier.name} 2027-01")
     had_ended = earlier.wait_for_exit(1s * afresh.after + 500ms) is not none
 
     io.rename(afresh.moved.path, "set-aside")
     if afresh.has_new_plan { write_file("plan.json", plan_with_rent()) }
-    for name, words in right { Peers.ready[name] = "{words} rent=5000" }
+    for name, words in right { send(name, "{words} rent=5000") }
     Peers.delay_ms = Map()
     _ = run_command("close 2027-01")
     exit_code = earlier.wait_for_exit(20s)
@@ -453,7 +444,7 @@ table Work  | arguments: Str {
 fn after_close(scene: fn()) {
   at_the_firm(() => {
     expect run_command("close 2027-01").exit_code == 0
-    Peers.ready["utility"] = "gas=930 electricity=4100"
+    send("utility", "gas=930 electricity=4100")
     scene()
   })
 }
@@ -485,11 +476,11 @@ test "whatever fails during a close, running it again and refreshing gives the t
 test "whatever fails, a close loses nothing that people saved while it ran" {
   at_the_firm(() => {
     // The first close leaves the month open, with only the heating's total known.
-    Peers.ready["payroll"] = ""
-    Peers.ready["works"] = ""
+    send("payroll", "")
+    send("works", "")
     expect run_command("close 2027-01").exit_code == 1
-    Peers.ready["payroll"] = samples.payroll
-    Peers.ready["works"] = samples.works
+    send("payroll", samples.payroll)
+    send("works", samples.works)
 
     commands: List<Text> = [
       "close 2027-01",

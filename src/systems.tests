@@ -1,3 +1,4 @@
+import ./helpers/fake_systems { reply_body }
 import ./helpers/samples { firm, offers }
 
 fn ask_works(status: u16, body: Str) -> Answer {
@@ -7,9 +8,7 @@ fn ask_works(status: u16, body: Str) -> Answer {
   with Http = edit http { works.ask(YearMonth { year: 2027, month: 1 }, firm()) }
 }
 
-fn answer_with(figures: Str) -> Answer {
-  ask_works(200, `{"month": "2027-01", "figures": {` + figures + `}}`)
-}
+fn answer_with(figures: Str) -> Answer { ask_works(200, reply_body(figures)) }
 
 test "a system speaks only for its own figures, and may leave some for later" {
   names: List<Text> = ["gas", "tea"]

@@ -7,6 +7,7 @@ import server/scenarios {
 }
 import ../account { Money }
 import ../main
+import ../helpers/fake_systems { reply_body }
 import ../helpers/running { book_of, printed, refusal, rows }
 
 with scenarios
@@ -15,20 +16,20 @@ with scenarios
 data Sending { from: Duration = 0s, amount: Text }
 data Bill { name: Text, system: Text, estimate: Text?, sendings: List<Sending> }
 
-shared type Systems { bills: List<Bill> = [], start: Moment = Moment.epoch() }
+shared type Billers { bills: List<Bill> = [], start: Moment = Moment.epoch() }
 
-Systems is Peers {
+Billers is Peers {
   fn respond(edit self, request: PeerRequest) -> FakeResponse {
     now = Clock.now() - @start
     members = @bills.filter(bill => bill.system == request.peer).filter_map(bill => {
       "\"{bill.name}\": {(try bill.sendings.last_where(each => each.from <= now)).amount}"
     })
 
-    FakeResponse { body: `{"month": "2027-01", "figures": {` + members.join(", ") + ` }}` }
+    FakeResponse { body: reply_body(members.join(", ")) }
   }
 }
 
-with Peers = Systems {}
+with Peers = Billers {}
 
 fn plan_text(bills: [Bill], cutoff: Duration) -> Text {
   systems = Set.of(bills.map(bill => bill.system)).keys().map(name => {

@@ -7,6 +7,7 @@ import server/scenarios {
   FakeResponse, PeerRequest, Peers, peer_address, run_command, set_disk_fault, start_command, wait,
 }
 import ../main
+import ../helpers/fake_systems { reply_body }
 
 with scenarios
 
@@ -72,7 +73,7 @@ fn Timetable.plan_text(self) -> Text {
 
 // The systems send what's ready when they're asked. They note when that was, and when each figure
 // first gets there.
-shared type Systems {
+shared type TimedSystems {
   timetable: Timetable? = none,
   start: Moment = Moment.epoch(),
   sends_each_figure_once: Bool = false,
@@ -81,7 +82,7 @@ shared type Systems {
   hung_until: Map<Int, Int> = Map(),
 }
 
-Systems is Peers {
+TimedSystems is Peers {
   fn respond(edit self, request: PeerRequest) -> FakeResponse {
     timetable = @timetable else panic("the test sets a timetable")
     system = request.peer.trim_prefix("s").to_int() else panic("the firm has no such system")
@@ -102,11 +103,11 @@ Systems is Peers {
       }
     }
 
-    FakeResponse { body: `{"month":"2027-01","figures":{` + figures.join(",") + `}}`, delay_ms }
+    FakeResponse { body: reply_body(figures.join(",")), delay_ms }
   }
 }
 
-with Peers = Systems {}
+with Peers = TimedSystems {}
 
 // ## The rules
 

@@ -2,10 +2,11 @@
 import io
 import tasks
 import server/scenarios {
-  CommandResult, FakeResponse, PeerRequest, Peers, check_all_or_nothing, check_concurrent,
-  power_loss, read_file, run_command, start_command, wait, write_file,
+  CommandResult, Peers, check_all_or_nothing, check_concurrent, power_loss, read_file, run_command,
+  start_command, wait, write_file,
 }
 import ../account { Money }
+import ../helpers/fake_systems { Systems }
 import ../helpers/office {
   at_the_office, close_and_approve, close_and_issue, close_without_hours, expect_not_issued,
   february_commands, plan_text, write_february_plan,
@@ -13,15 +14,6 @@ import ../helpers/office {
 import ../helpers/running { adjusted, amount_under, book_of, owed, printed, refusal, rows }
 
 with scenarios
-
-shared type Systems { calls: Int = 0 }
-
-Systems is Peers {
-  fn respond(edit self, _request: PeerRequest) -> FakeResponse {
-    @calls += 1
-    FakeResponse { status: 404 }
-  }
-}
 
 with Peers = Systems {}
 

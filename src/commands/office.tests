@@ -1,33 +1,23 @@
 // What the office is told, by the real main, at a firm that's small enough to check by eye.
 import server/scenarios {
-  CommandResult, FakeResponse, PeerRequest, Peers, read_file, run_command, set_peer, start_command,
-  wait, write_file,
+  CommandResult, Peers, read_file, run_command, set_peer, start_command, wait, write_file,
 }
+import ../helpers/fake_systems { Systems, send }
 import ../helpers/office { at_the_office, february_commands, plan_text }
 import ../helpers/running { printed, refusal }
 
 with scenarios
 
-// The figures that each system sends, as JSON's members. One that isn't here answers 404.
-shared type Systems { sends: Map<Text, Text> = Map() }
-
-Systems is Peers {
-  fn respond(edit self, request: PeerRequest) -> FakeResponse {
-    figures = @sends.get(request.peer) else return FakeResponse { status: 404 }
-    FakeResponse { body: `{"month": "2027-01", "figures": {` + figures + ` }}` }
-  }
-}
-
 with Peers = Systems {}
 
-const works_figures = `"vans": 500.00, "area-pumps": 1, "area-valves": 2`
+const works_figures = "vans=500.00 area-pumps=1 area-valves=2"
 
 // ## Figures that are sent but not counted
 
 test "an expense that nobody added to the plan is named" {
   at_the_office(() => {
-    Peers.sends["utility"] = `"gas": 930.00, "electricity": 4100.00`
-    Peers.sends["works"] = works_figures
+    send("utility", "gas=930.00 electricity=4100.00")
+    send("works", works_figures)
     closed = run_command("close 2027-01")
     expect closed.exit_code == 0
     expect closed.stdout.ends_with("none\n\nSent but not counted\n  electricity from utility\n")
@@ -38,7 +28,7 @@ test "an expense that nobody added to the plan is named" {
 test "a figure that comes from the wrong system is listed, and its estimate is used" {
   at_the_office(() => {
     set_peer("utility", :stall)
-    Peers.sends["works"] = `"gas": 930.00, ` + works_figures
+    send("works", "gas=930.00 {works_figures}")
     expect printed("close 2027-01").ends_with(
       "  gas  900.00  due from utility  approved by Ruth\n\nSent but not counted\n  gas from works\n"
     )
@@ -48,12 +38,12 @@ test "a figure that comes from the wrong system is listed, and its estimate is u
 test "a close that's waiting follows a reply that changes only in what isn't counted" {
   at_the_office(() => {
     write_file("plan.json", plan_text().replace(`"cutoff_seconds": 0.2`, `"cutoff_seconds": 5`))
-    Peers.sends["utility"] = `"gas": 930.00, "oil": 1`
+    send("utility", "gas=930.00 oil=1")
     closing = start_command("close 2027-01")
     wait(500ms)
     expect printed("statement 2027-01").ends_with("counted\n  oil from utility\n")
 
-    Peers.sends["utility"] = `"gas": 930.00, "electricity": 4100.00`
+    send("utility", "gas=930.00 electricity=4100.00")
     expect closing.wait_for_exit(10s) == 0
     expect closing.stdout().ends_with("counted\n  electricity from utility\n")
   })
@@ -63,7 +53,7 @@ test "the list leaves out nulls and what's ignored, and lasts until the next rea
   at_the_office(() => {
     Peers.sends["utility"] =
       `"gas": 930.00, "electricity": 4100.00, "water": 50.00, "Meter 2": "n/a", "oil": null`
-    Peers.sends["works"] = works_figures
+    send("works", works_figures)
     section = "\nSent but not counted\n  \"Meter 2\" from utility\n  electricity from utility\n"
     closed = printed("close 2027-01")
     expect closed.contains("  all expenses       1430.00\n") and closed.ends_with(section)
@@ -73,7 +63,7 @@ test "the list leaves out nulls and what's ignored, and lasts until the next rea
     expect run_command("refresh 2027-01").exit_code == 1
     expect printed("statement 2027-01") == closed
 
-    Peers.sends["utility"] = `"gas": 930.00`
+    send("utility", "gas=930.00")
     expect run_command("refresh 2027-01") == CommandResult { stdout: "nothing changed\n" }
     expect printed("statement 2027-01") + section == closed
   })

@@ -1,25 +1,16 @@
 // Revising estimates with the real main. A system answers 404 until a test gives it figures.
 import io
 import server/scenarios {
-  CommandResult, FakeResponse, PeerRequest, Peers, check_all_or_nothing, check_concurrent,
-  read_file, run_command, start_command, wait, write_file,
+  CommandResult, Peers, check_all_or_nothing, check_concurrent, read_file, run_command,
+  start_command, wait, write_file,
 }
+import ../helpers/fake_systems { Systems, send }
 import ../helpers/office {
   at_the_office, close_and_approve, close_without_hours, plan_text, write_february_plan,
 }
 import ../helpers/running { expect_refused, owed, printed, rows }
 
 with scenarios
-
-// January's figures from each system, as JSON's members.
-shared type Systems { sends: Map<Text, Text> = Map() }
-
-Systems is Peers {
-  fn respond(edit self, request: PeerRequest) -> FakeResponse {
-    figures = @sends.get(request.peer) else return FakeResponse { status: 404 }
-    FakeResponse { body: `{"month": "2027-01", "figures": {` + figures + ` }}` }
-  }
-}
 
 with Peers = Systems {}
 
@@ -112,8 +103,8 @@ test "a revised estimate outlasts a later close, and gives way to the bill" {
     expect revised.contains("  gas          960.00  due from utility  approved by Tom\n")
     expect run_command("close 2027-01").stdout == revised
 
-    Peers.sends["utility"] = `"gas": 930.00`
-    Peers.sends["works"] = `"hours": 1`
+    send("utility", "gas=930.00")
+    send("works", "hours=1")
     _ = printed(each("close 2027-01", "refresh 2027-01"))
     billed = printed("statement 2027-01")
     expect billed.contains("    gas               930.00\n")
@@ -158,8 +149,8 @@ test "the next month shows a revision, and its estimate is owed until the bill c
 
       """
 
-    Peers.sends["utility"] = `"gas": 960.00`
-    Peers.sends["works"] = ""
+    send("utility", "gas=960.00")
+    send("works", "")
     expect printed("refresh 2027-01") == "figure gas = 960.00 (from its system)\n"
     billed = printed("statement 2027-02")
     expect billed.cut_text(owed).0 == february.cut_text(owed).0
@@ -183,7 +174,7 @@ test "a figure that has no value yet can't be revised" {
 
 test "a revision never replaces a real figure, even with the same number" {
   at_the_office(() => {
-    Peers.sends["utility"] = `"gas": 900.00`
+    send("utility", "gas=900.00")
     close_and_approve("2027-01")
     _ = printed("correct 2027-01 area-pumps=1 --by Ruth")
     expect_not_revised(
@@ -232,8 +223,8 @@ test "a revision and another command at once act as if one ran after the other" 
 
   at_the_office(() => {
     close_and_approve("2027-01")
-    Peers.sends["utility"] = `"gas": 930.00`
-    Peers.sends["works"] = ""
+    send("utility", "gas=930.00")
+    send("works", "")
     if each(true, false) {
       check_concurrent(revise_gas, other, reads)
     } else {

@@ -3,6 +3,7 @@ import json
 import sim
 import server/scenarios { FakeResponse, PeerRequest, Peers, peer_address, run_command, write_file }
 import ../main
+import ../helpers/fake_systems { reply_body }
 
 with scenarios
 
@@ -78,9 +79,9 @@ fn Round.plan_text(self) -> Text {
   text.replace("'", `"`)
 }
 
-shared type Systems { round: Round? = none, sends_only_what_is_taken: Bool = false }
+shared type DrawnReplies { round: Round? = none, sends_only_what_is_taken: Bool = false }
 
-Systems is Peers {
+DrawnReplies is Peers {
   fn respond(edit self, request: PeerRequest) -> FakeResponse {
     round = @round else panic("the test sets a round")
     reply = round.replies[system_names.find(request.peer) else panic("there's no such system")]
@@ -91,7 +92,7 @@ Systems is Peers {
       members.push("{json.quote(label.sent)}: {reply.figures[at].json else continue} ")
     }
 
-    body = `{"month": "2027-01", "figures": {` + members.join(",") + `}}`
+    body = reply_body(members.join(","))
     match reply.fault {
       none => FakeResponse { body }
       some(:error) => FakeResponse { status: 500, body }
@@ -101,7 +102,7 @@ Systems is Peers {
   }
 }
 
-with Peers = Systems {}
+with Peers = DrawnReplies {}
 
 // ## The rules
 
