@@ -6,7 +6,7 @@ import server/scenarios {
   run_command, set_peer, start_command, wait, write_file,
 }
 import ./helpers/fake_systems { Systems, send }
-import ./helpers/running { refusal }
+import ./helpers/running { refusal, with_plan }
 import ./helpers/samples { january, month_with }
 
 with scenarios
@@ -35,8 +35,7 @@ fn plan_text() -> Text {
 }
 
 fn at_the_firm(scene: fn()) {
-  plan = plan_text()
-  scenarios.run(main, autostart: false, files: [("plan.json", plan)], () => {
+  with_plan(plan_text(), () => {
     send_right_figures()
     scene()
   })

@@ -2,13 +2,12 @@
 // check that a good bill which comes in time is never estimated.
 import io
 import server/scenarios {
-  CommandResult, FakeResponse, HostProcess, PeerRequest, Peers, peer_address, run_command,
-  start_command, wait, write_file,
+  CommandResult, FakeResponse, HostProcess, PeerRequest, Peers, run_command, start_command, wait,
 }
 import ../account { Money }
-import ../main
 import ../helpers/fake_systems { reply_body }
-import ../helpers/running { book_of, printed, refusal, rows }
+import ../helpers/plans { Draft, expense, fake_system }
+import ../helpers/running { book_of, printed, refusal, rows, with_plan }
 
 with scenarios
 
@@ -31,31 +30,17 @@ Billers is Peers {
 
 with Peers = Billers {}
 
-fn plan_text(bills: [Bill], cutoff: Duration) -> Text {
-  systems = Set.of(bills.map(bill => bill.system)).keys().map(name => {
-    "\{'name': '{name}', 'url': '{peer_address(name)}', 'cutoff_seconds': {cutoff.seconds()}\}"
-  })
-
-  expenses = bills.map(bill => {
-    estimate =
-      bill.estimate.map(value => ", 'estimate': \{'value': {value}, 'approved_by': 'Ruth'\}")
-    "\{'name': '{bill.name}', 'system': '{bill.system}', 'to': 'pumps'{estimate else ""}\}"
-  })
-
-  text = """
-    \{
-      'poll_seconds': 1,
-      'systems': [{systems.join(", ")}],
-      'expenses': [{expenses.join(", ")}],
-      'product_lines': ['pumps']
-    \}
-    """
-  text.replace("'", `"`)
+fn plan_for(bills: [Bill], cutoff: Duration) -> Draft {
+  Draft {
+    poll_seconds: 1s,
+    systems: Set.of(bills.map(bill => bill.system)).keys().map(name => fake_system(name, cutoff)),
+    expenses: bills.map(bill => expense(bill.name, bill.system, "pumps", bill.estimate)),
+    product_lines: ["pumps"],
+  }
 }
 
 fn with_bills(bills: [Bill], cutoff: Duration = 10s, scene: fn()) {
-  scenarios.run(main.main, autostart: false, () => {
-    write_file("plan.json", plan_text(bills, cutoff))
+  with_plan(plan_for(bills, cutoff).text(), () => {
     Peers.bills = copy bills
     Peers.start = Clock.now()
     scene()

@@ -1,9 +1,10 @@
 // Compares the real main, over drawn runs of corrections, revisions, approvals, issues and moved
 // books, with a slow model of four months. The model calls none of the program's code.
 import io
-import server/scenarios { run_command, set_peer, write_file }
+import server/scenarios { run_command, set_peer }
 import ../account { Money }
-import ../helpers/office { at_the_office, plan_text }
+import ../helpers/office { at_the_office, office_plan }
+import ../helpers/plans { write_plan }
 import ../helpers/running { adjusted, owed, printed, rows }
 
 with scenarios
@@ -152,10 +153,13 @@ fn owed_in(months: [Costs], at: Int) -> List<Text> {
 // ## Taking each step in both
 
 fn begin(at: Int, has_repairs: Bool) -> Costs {
-  without_repairs = plan_text()
-    .replace(`"to": "repairs"`, `"to": "valves"`)
-    .replace(`"pumps", "valves", "repairs"`, `"valves", "pumps"`)
-  write_file("plan.json", if has_repairs { plan_text() } else { without_repairs })
+  var plan = office_plan()
+  if not has_repairs {
+    plan.expenses[1].to = "valves"
+    plan.product_lines = ["valves", "pumps"]
+  }
+
+  write_plan(plan)
   _ = printed("close {periods[at]}")
   Costs { has_repairs }
 }

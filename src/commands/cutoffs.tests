@@ -4,10 +4,11 @@ import io
 import sim
 import time
 import server/scenarios {
-  FakeResponse, PeerRequest, Peers, peer_address, run_command, set_disk_fault, start_command, wait,
+  FakeResponse, PeerRequest, Peers, run_command, set_disk_fault, start_command, wait,
 }
-import ../main
 import ../helpers/fake_systems { reply_body }
+import ../helpers/plans { Draft, DraftSystem, department, expense, fake_system, usage_figure }
+import ../helpers/running { with_plan }
 
 with scenarios
 
@@ -38,37 +39,22 @@ fn real_number(figure: Int) -> Text {
 
 fn estimated_number(figure: Int) -> Text { "9{real_number(figure)}" }
 
-fn Timetable.plan_text(self) -> Text {
-  var systems = List<Text>(), figures = List<Text>()
-  for at, timing in @systems {
-    (cutoff, timeout) = (F64(timing.cutoff_ms()) / 1000.0, F64(timing.timeout_ms()) / 1000.0)
-    waits = "'cutoff_seconds': {cutoff}, 'timeout_seconds': {timeout}"
-    systems.push("\{'name': 's{at}', 'url': '{peer_address("s{at}")}', {waits}\}")
+fn Timetable.estimate(self, figure: Int) -> Text? {
+  if @figures[figure].has_estimate { estimated_number(figure) } else { none }
+}
+
+fn Timetable.plan(self) -> Draft {
+  Draft {
+    poll_seconds: Duration.from_ms(@poll_ms()),
+    systems: List.filled_by(3, at => DraftSystem {
+      ..fake_system("s{at}", Duration.from_ms(@systems[at].cutoff_ms())),
+      timeout_seconds: Duration.from_ms(@systems[at].timeout_ms()),
+    }),
+    expenses: [0, 1, 2, 3].map(at => expense("f{at}", "s{at % 3}", "works", @estimate(at))),
+    usage: [4, 5].map(at => usage_figure("f{at}", "s{at % 3}", @estimate(at))),
+    departments: [department("works", "f4", "f5")],
+    product_lines: ["pumps", "valves"],
   }
-
-  for at, due in @figures {
-    var fields = "'name': 'f{at}', 'system': 's{at % 3}'"
-    if at < 4 { fields += ", 'to': 'works'" }
-    if due.has_estimate {
-      fields += ", 'estimate': \{'value': {estimated_number(at)}, 'approved_by': 'Ruth'\}"
-    }
-
-    figures.push("\{{fields}\}")
-  }
-
-  text = """
-    \{
-      'poll_seconds': {F64(@poll_ms()) / 1000.0},
-      'systems': [{systems.join(", ")}],
-      'expenses': [{figures[..4].join(", ")}],
-      'usage': [{figures[4..].join(", ")}],
-      'departments': [
-        \{'name': 'works', 'spread': [\{'to': 'pumps', 'by': 'f4'\}, \{'to': 'valves', 'by': 'f5'\}]\}
-      ],
-      'product_lines': ['pumps', 'valves']
-    \}
-    """
-  text.replace("'", `"`)
 }
 
 // The systems send what's ready when they're asked. They note when that was, and when each figure
@@ -109,6 +95,15 @@ TimedSystems is Peers {
 
 with Peers = TimedSystems {}
 
+fn with_timetable(timetable: Timetable, scene: fn()) {
+  sim.set_max_delay(0ms)
+  with_plan(timetable.plan().text(), () => {
+    Peers.timetable = timetable
+    Peers.start = Clock.now()
+    scene()
+  })
+}
+
 // ## The rules
 
 // Things that are closer together than this count as happening at once, in either order.
@@ -133,11 +128,7 @@ fn was_ready_in_good_time(timetable: Timetable, figure: Int) -> Bool {
 }
 
 fn check_close(timetable: Timetable) {
-  sim.set_max_delay(0ms)
-  plan = timetable.plan_text()
-  scenarios.run(main.main, autostart: false, files: [("plan.json", plan)], () => {
-    Peers.timetable = timetable
-    Peers.start = Clock.now()
+  with_timetable(timetable, () => {
     outcome = run_command("close 2027-01")
     end = (Clock.now() - Peers.start).ms()
     journal = run_command("journal 2027-01").stdout
@@ -237,11 +228,7 @@ test "however saves are held up, each system is asked on time and every reply in
   timetable: Timetable,
   holdup: Holdup,
 ) {
-  sim.set_max_delay(0ms)
-  plan = timetable.plan_text()
-  scenarios.run(main.main, autostart: false, files: [("plan.json", plan)], () => {
-    Peers.timetable = timetable
-    Peers.start = Clock.now()
+  with_timetable(timetable, () => {
     io.make_folders("books")
     closing = start_command("close 2027-01")
     hold_up(holdup)
@@ -277,12 +264,8 @@ test "whatever backup is put back, a close ends with all that it received or est
   backup: Backup,
   sends_each_figure_once: Bool,
 ) {
-  sim.set_max_delay(0ms)
-  plan = timetable.plan_text()
-  scenarios.run(main.main, autostart: false, files: [("plan.json", plan)], () => {
-    Peers.timetable = timetable
+  with_timetable(timetable, () => {
     Peers.sends_each_figure_once = sends_each_figure_once
-    Peers.start = Clock.now()
     closing = start_command("close 2027-01")
 
     // The copying falls between steps, so that it's clear whether the close had ended.

@@ -9,8 +9,9 @@ import ../account { Money }
 import ../helpers/fake_systems { Systems }
 import ../helpers/office {
   at_the_office, close_and_approve, close_and_issue, close_without_hours, expect_not_issued,
-  february_commands, plan_text, write_february_plan,
+  february_commands, office_plan, write_february_plan,
 }
+import ../helpers/plans { Draft, write_plan }
 import ../helpers/running { adjusted, amount_under, book_of, owed, printed, refusal, rows }
 
 with scenarios
@@ -82,7 +83,7 @@ test "a close of an issued month gathers nothing, though a correction has opened
 
 test "a close that's still waiting when its month is issued prints the issued statement" {
   at_the_office(() => {
-    write_file("plan.json", plan_text().replace("0.2", "5").replace(`seconds": 1`, `seconds": 5`))
+    write_plan(Draft { ..office_plan(utility_cutoff: 5s, works_cutoff: 5s), poll_seconds: 5s })
     closing = start_command("close 2027-01")
     wait(1s)
     _ = printed("correct 2027-01 gas=900 vans=500 area-pumps=1 area-valves=2 --by Tom")

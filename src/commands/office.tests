@@ -3,7 +3,8 @@ import server/scenarios {
   CommandResult, Peers, read_file, run_command, set_peer, start_command, wait, write_file,
 }
 import ../helpers/fake_systems { Systems, send }
-import ../helpers/office { at_the_office, february_commands, plan_text }
+import ../helpers/office { at_the_office, february_commands, office_plan }
+import ../helpers/plans { write_plan }
 import ../helpers/running { printed, refusal }
 
 with scenarios
@@ -37,7 +38,7 @@ test "a figure that comes from the wrong system is listed, and its estimate is u
 
 test "a close that's waiting follows a reply that changes only in what isn't counted" {
   at_the_office(() => {
-    write_file("plan.json", plan_text().replace(`"cutoff_seconds": 0.2`, `"cutoff_seconds": 5`))
+    write_plan(office_plan(utility_cutoff: 5s, works_cutoff: 5s))
     send("utility", "gas=930.00 oil=1")
     closing = start_command("close 2027-01")
     wait(500ms)
@@ -71,7 +72,9 @@ test "the list leaves out nulls and what's ignored, and lasts until the next rea
 
 test "a plan can't both take and ignore a name from one system" {
   at_the_office(() => {
-    write_file("plan.json", plan_text().replace(`["water"]`, `["water", "vans", "gas"]`))
+    var plan = office_plan()
+    plan.systems[0].ignore = ["water", "vans", "gas"]
+    write_plan(plan)
     expect run_command(each("close 2027-01", "refresh 2027-01"))
       == refusal("in the plan, gas from utility is both taken and ignored")
   })

@@ -2,12 +2,13 @@
 import io
 import server/scenarios {
   CommandResult, Peers, check_all_or_nothing, check_concurrent, read_file, run_command,
-  start_command, wait, write_file,
+  start_command, wait,
 }
 import ../helpers/fake_systems { Systems, send }
 import ../helpers/office {
-  at_the_office, close_and_approve, close_without_hours, plan_text, write_february_plan,
+  at_the_office, close_and_approve, close_without_hours, office_plan, write_february_plan,
 }
+import ../helpers/plans { write_plan }
 import ../helpers/running { expect_refused, owed, printed, rows }
 
 with scenarios
@@ -121,7 +122,7 @@ test "the next month shows a revision, and its estimate is owed until the bill c
     issued = printed("statement 2027-01")
     _ = printed("estimate 2027-01 gas=960.00 vans=500.00 --by Tom")
     expect printed("close 2027-01") == issued
-    expect read_file("plan.json") == plan_text()
+    expect read_file("plan.json") == office_plan().text()
 
     write_february_plan()
     february = printed("close 2027-02")
@@ -235,7 +236,7 @@ test "a revision and another command at once act as if one ran after the other" 
 
 test "a close that's still waiting keeps a revision, which is refused before its figure's cutoff" {
   at_the_office(() => {
-    write_file("plan.json", plan_text().replace(`0.2}`, `5}`))
+    write_plan(office_plan(works_cutoff: 5s))
     closing = start_command("close 2027-01")
     wait(1s)
     expect_not_revised("vans=450.00", "vans has no value yet, so there's no estimate to revise")

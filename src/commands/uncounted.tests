@@ -1,9 +1,10 @@
 // Runs the real close and refresh on drawn replies, and checks that no figure goes unmentioned.
 import json
 import sim
-import server/scenarios { FakeResponse, PeerRequest, Peers, peer_address, run_command, write_file }
+import server/scenarios { FakeResponse, PeerRequest, Peers, run_command }
 import ../main
 import ../helpers/fake_systems { reply_body }
+import ../helpers/plans { Draft, DraftSystem, expense, fake_system, write_plan }
 
 with scenarios
 
@@ -57,26 +58,18 @@ fn Round.ignored(self, system: Size) -> List<Label> {
   })
 }
 
-fn Round.plan_text(self) -> Text {
-  var systems = List<Text>()
+fn Round.plan(self) -> Draft {
+  var systems = List<DraftSystem>()
   for at, name in reverse system_names {
-    contact = "'name': '{name}', 'url': '{peer_address(name)}', 'cutoff_seconds': 1"
-    ignored = @ignored(at).map(label => json.quote(label.sent)).join(", ")
-    systems.push("\{{contact}, 'ignore': [{ignored}]\}")
+    ignore = @ignored(at).map(label => Text(label.sent))
+    systems.push(DraftSystem { ..fake_system(name, 1s), ignore })
   }
 
-  text = """
-    \{
-      'systems': [{systems.join(", ")}],
-      'expenses': [
-        \{'name': 'vans', 'system': 'works', 'to': 'pumps'\},
-        \{'name': 'gas', 'system': '{@gas_system()}',
-          'to': 'pumps', 'estimate': \{'value': 900, 'approved_by': 'Ruth'\}\}
-      ],
-      'product_lines': ['pumps']
-    \}
-    """
-  text.replace("'", `"`)
+  Draft {
+    systems,
+    expenses: [expense("vans", "works", "pumps"), expense("gas", @gas_system(), "pumps", "900")],
+    product_lines: ["pumps"],
+  }
 }
 
 shared type DrawnReplies { round: Round? = none, sends_only_what_is_taken: Bool = false }
@@ -132,12 +125,12 @@ fn check_rounds(rounds: [Round]) {
       if not listed.is_empty() { section = "\nSent but not counted\n{section}" }
 
       // The same month is kept in plain/, where nothing uncounted is ever sent or ignored.
-      write_file("plan.json", Round { ..round, ignores: [[false; 6]; 3] }.plan_text())
+      write_plan(Round { ..round, ignores: [[false; 6]; 3] }.plan())
       Peers.round = round
       Peers.sends_only_what_is_taken = true
       plain = run_command("{round.command.name} 2027-01 --books plain")
 
-      write_file("plan.json", round.plan_text())
+      write_plan(round.plan())
       Peers.sends_only_what_is_taken = false
       outcome = run_command("{round.command.name} 2027-01")
 

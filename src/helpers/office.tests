@@ -1,55 +1,46 @@
 // A firm that's small enough to check by eye. Every figure has an estimate, so a month closes even
 // if no system answers.
-import server/scenarios { peer_address, run_command, write_file }
-import ../main
-import ./running { expect_refused, printed }
+import server/scenarios { run_command }
+import ./plans {
+  Draft, DraftFigure, DraftSystem, department, expense, fake_system, usage_figure, write_plan,
+}
+import ./running { expect_refused, printed, with_plan }
 
 with scenarios
 
-pub fn plan_text() -> Text {
-  text = """
-    \{
-      'poll_seconds': 1,
-      'systems': [
-        \{'name': 'utility', 'url': '{peer_address("utility")}', 'cutoff_seconds': 0.2,
-          'ignore': ['water']\},
-        \{'name': 'works', 'url': '{peer_address("works")}', 'cutoff_seconds': 0.2\}
-      ],
-      'expenses': [
-        \{'name': 'gas', 'system': 'utility', 'to': 'heating', {estimate(900)}\},
-        \{'name': 'vans', 'system': 'works', 'to': 'repairs', {estimate(500)}\}
-      ],
-      'usage': [
-        \{'name': 'area-pumps', 'system': 'works', {estimate(1)}\},
-        \{'name': 'area-valves', 'system': 'works', {estimate(2)}\}
-      ],
-      'departments': [\{
-        'name': 'heating',
-        'spread': [\{'to': 'pumps', 'by': 'area-pumps'\}, \{'to': 'valves', 'by': 'area-valves'\}]
-      \}],
-      'product_lines': ['pumps', 'valves', 'repairs']
-    \}
-    """
-  text.replace("'", `"`)
+pub fn office_plan(utility_cutoff: Duration = 200ms, works_cutoff: Duration = 200ms) -> Draft {
+  Draft {
+    poll_seconds: 1s,
+    systems: [
+      DraftSystem { ..fake_system("utility", utility_cutoff), ignore: ["water"] },
+      fake_system("works", works_cutoff),
+    ],
+    expenses: [
+      expense("gas", "utility", "heating", "900"),
+      expense("vans", "works", "repairs", "500"),
+    ],
+    usage: areas(),
+    departments: [department("heating", "area-pumps", "area-valves")],
+    product_lines: ["pumps", "valves", "repairs"],
+  }
 }
 
-fn estimate(value: Int) -> Text {
-  "\"estimate\": \{\"value\": {value}, \"approved_by\": \"Ruth\"\}"
+fn areas() -> List<DraftFigure> {
+  [usage_figure("area-pumps", "works", "1"), usage_figure("area-valves", "works", "2")]
 }
 
-pub fn at_the_office(scene: fn()) {
-  plan = plan_text()
-  scenarios.run(main.main, autostart: false, files: [("plan.json", plan)], scene)
-}
+pub fn at_the_office(scene: fn()) { with_plan(office_plan().text(), scene) }
 
 // February has other estimates, and no repairs.
 pub fn write_february_plan() {
-  february = plan_text()
-    .replace(`"value": 900`, `"value": 1200`)
-    .replace(`"value": 500`, `"value": 450`)
-    .replace(`"to": "repairs"`, `"to": "valves"`)
-    .replace(`, "repairs"]`, "]")
-  write_file("plan.json", february)
+  write_plan(Draft {
+    ..office_plan(),
+    expenses: [
+      expense("gas", "utility", "heating", "1200"),
+      expense("vans", "works", "valves", "450"),
+    ],
+    product_lines: ["pumps", "valves"],
+  })
 }
 
 // ## Steps that many tests take
@@ -70,8 +61,8 @@ pub fn expect_not_issued(period: Str, reasons: Str) {
 
 // The hours have no estimate, so the month stays open.
 pub fn close_without_hours() {
-  hours = `"usage": [{"name": "hours", "system": "works"},`
-  write_file("plan.json", plan_text().replace(`"usage": [`, hours))
+  hours: List<DraftFigure> = [usage_figure("hours", "works")]
+  write_plan(Draft { ..office_plan(), usage: hours + areas() })
   expect run_command("close 2027-01").exit_code == 1
 }
 

@@ -2,8 +2,14 @@
 import io
 import server/scenarios { CommandResult, read_file, run_command }
 import ../account { Money }
+import ../main
 
 with scenarios
+
+// Runs the scene on a simulated machine that has the real main, and this plan.
+pub fn with_plan(plan: Str, scene: fn()) {
+  scenarios.run(main.main, autostart: false, files: [("plan.json", plan)], scene)
+}
 
 // What a command prints, which has to succeed.
 pub fn printed(command: Str) -> Text {
