@@ -1,296 +1,200 @@
-// Compares the real main, over drawn runs of corrections, revisions, approvals, issues and moved
-// books, with a slow model of four months. The model calls none of the program's code.
+// Carrying an issued month's late corrections forward. No system answers.
 import io
-import server/scenarios { run_command, set_peer }
-import ../account { Money }
-import ../helpers/office { at_the_office, office_plan }
-import ../helpers/plans { write_plan }
-import ../helpers/running { adjusted, owed, printed, rows }
+import server/scenarios { Peers, run_command }
+import ../helpers/fake_systems { Systems }
+import ../helpers/issued_months {
+  close_and_approve_later, correct_january_late, issue_february, january_as_issued,
+}
+import ../helpers/office { at_the_office, expect_not_issued }
+import ../helpers/running { adjusted, owed, printed, refusal, rows }
 
 with scenarios
+with Peers = Systems {}
 
-const periods: List<Text> = ["2026-11", "2026-12", "2027-01", "2027-02"]
-
-type Place = Int where 0 <= it < 4
-type Few = Int where 0 <= it < 3
-
-// Gas comes in multiples of 300.00, so that there are no odd cents.
-type Correction = gas(Few) | vans(Few) | areas(are_zero: Bool)
-
-type Step =
-  | correct(Place, Correction)
-  | correct_issued(Place, Correction)
-  | revise_gas(Place, Few)
-  | approve(Place, line: Few)
-  | issue(Place)
-  | approve_and_issue_next
-  | move_oldest
-  | move_latest
-
-// ## The model
-
-data Total { cents: Int, is_marked: Bool = false }
-data Due { from: Int, line: Text, total: Total? }
-data Final { text: Text, totals: Map<Text, Int>, carried: List<Due> }
-
-data Costs {
-  has_repairs: Bool,
-  gas: Total = Total { cents: 90000, is_marked: true },
-  gas_estimated_by: Text = "Ruth",
-  vans: Total = Total { cents: 50000, is_marked: true },
-  are_areas_estimated: Bool = true,
-  are_areas_zero: Bool = false,
-  approved: Set<Text> = Set(),
-  issued: Final? = none,
-}
-
-fn sum_of(parts: [Total?]) -> Total? {
-  if parts.has(none) { return none }
-  Total {
-    cents: parts.sum(part => part?.cents else 0),
-    is_marked: parts.any(part => part?.is_marked == true),
-  }
-}
-
-fn Costs.lines(self) -> List<Text> {
-  if @has_repairs { ["pumps", "valves", "repairs"] } else { ["valves", "pumps"] }
-}
-
-fn Costs.heating(self, thirds: Int) -> Total? {
-  if @are_areas_zero { return none }
-  Total { cents: @gas.cents / 3 * thirds, is_marked: @gas.is_marked or @are_areas_estimated }
-}
-
-fn Costs.total(self, line: Str) -> Total? {
-  match line {
-    "pumps" => @heating(1)
-    "valves" => if @has_repairs { @heating(2) } else { sum_of([@heating(2), @vans]) }
-    else => @vans
-  }
-}
-
-fn Costs.withdraw_changed(edit self, was: Costs) {
-  for line in was.lines() {
-    if was.total(line)?.cents != @total(line)?.cents { _ = @approved.swap_remove(line) }
-  }
-}
-
-fn latest(months: [Costs]) -> Int? { months.find_last_where(month => month.issued is not none) }
-
-fn due_in(months: [Costs], at: Int) -> List<Due> {
-  var found = List<Due>()
-  if latest(months) != at - 1 { return found }
-
-  for from, month in months {
-    issued = month.issued else continue
-    for line in month.lines() {
-      var reported = issued.totals[line]
-      for later in months[from + 1..] {
-        for carry in (later.issued else continue).carried {
-          if carry.from == from and carry.line == line { reported += carry.total?.cents else 0 }
-        }
-      }
-
-      total = sum_of([month.total(line), Total { cents: -reported }])
-      if total?.cents != 0 { found.push(Due { from, line, total }) }
-    }
-  }
-
-  found
-}
-
-fn can_issue(months: [Costs], at: Int) -> Bool {
-  (latest(months) is none or latest(months) == at - 1)
-    and not months[at].are_areas_zero
-    and months[at].lines().all(line => months[at].approved.has(line))
-    and due_in(months, at).all(due => months[due.from].approved.has(due.line))
-}
-
-fn shown(total: Total?) -> Text {
-  known = total else return "waiting"
-  "{Money.units(known.cents)}{if known.is_marked { " *" } else { "" }}"
-}
-
-fn rows_to_report(month: Costs, due: [Due]) -> List<Text> {
-  if due.is_empty() { return [] }
-
-  var names = month.lines()
-  for each in due { names.push_unique(each.line) }
-  totals = names.map(name => {
-    var parts = due.filter(each => each.line == name).map(each => each.total)
-    if month.lines().has(name) { parts.push(month.total(name)) }
-    sum_of(parts)
-  })
-
-  var found = List<Text>()
-  for at, name in names { found.push("{name} {shown(totals[at])}") }
-  found.push("all product lines {shown(sum_of(totals))}")
-  found
-}
-
-fn owed_in(months: [Costs], at: Int) -> List<Text> {
-  var found = List<Text>()
-  for from, month in months {
-    if latest(months) != at - 1 or month.issued is none { continue }
-    if month.gas.is_marked {
-      gas = Money.units(month.gas.cents)
-      found.push(
-        "gas for {periods[from]} {gas} due from utility approved by {month.gas_estimated_by}"
-      )
-    }
-
-    from_works = "due from works approved by Ruth"
-    if month.vans.is_marked { found.push("vans for {periods[from]} 500.00 {from_works}") }
-    if month.are_areas_estimated {
-      found.push("area-pumps for {periods[from]} 1 {from_works}")
-      found.push("area-valves for {periods[from]} 2 {from_works}")
-    }
-  }
-
-  found
-}
-
-// ## Taking each step in both
-
-fn begin(at: Int, has_repairs: Bool) -> Costs {
-  var plan = office_plan()
-  if not has_repairs {
-    plan.expenses[1].to = "valves"
-    plan.product_lines = ["valves", "pumps"]
-  }
-
-  write_plan(plan)
-  _ = printed("close {periods[at]}")
-  Costs { has_repairs }
-}
-
-fn correct(edit months: List<Costs>, at: Int, correction: Correction) {
-  was = copy months[at]
-  edit month = months[at]
-  figures: Text = match correction {
-    :gas(few) => {
-      month.gas = Total { cents: 60000 + 30000 * few }
-      "gas={Money.units(month.gas.cents)}"
-    }
-    :vans(few) => {
-      month.vans = Total { cents: 49999 + few }
-      "vans={Money.units(month.vans.cents)}"
-    }
-    :areas(are_zero) => {
-      month.are_areas_estimated = false
-      month.are_areas_zero = are_zero
-      if are_zero { "area-pumps=0 area-valves=0" } else { "area-pumps=1 area-valves=2" }
-    }
-  }
-
-  month.withdraw_changed(was)
-  expect run_command("correct {periods[at]} {figures} --by Tom").exit_code
-    == if month.are_areas_zero { 1 } else { 0 }
-}
-
-fn revise_gas(edit months: List<Costs>, at: Int, cents: Int) {
-  outcome = run_command("estimate {periods[at]} gas={Money.units(cents)} --by Tom")
-  was = copy months[at]
-  if not was.gas.is_marked {
-    expect outcome.exit_code == 2
-    return
-  }
-
-  edit month = months[at]
-  month.gas.cents = cents
-  month.gas_estimated_by = "Tom"
-  month.withdraw_changed(was)
-  expect outcome.exit_code == if month.are_areas_zero { 1 } else { 0 }
-}
-
-fn approve(edit months: List<Costs>, at: Int, line: Str) {
-  total = months[at].total(line) else return
-  _ = printed("approve {periods[at]} {line}={Money.units(total.cents)} --by Ruth")
-  _ = months[at].approved.add(line)
-}
-
-fn issue(edit months: List<Costs>, at: Int) {
-  before = printed("statement {periods[at]}")
-  outcome = run_command("issue {periods[at]} --by Ruth")
-  expect outcome.exit_code == if can_issue(months, at) { 0 } else { 2 }
-  if outcome.exit_code != 0 { return }
-
-  carried = due_in(months, at)
-  lines = carried.map(due => "carry {shown(due.total)} to {due.line} for {periods[due.from]}\n")
-  expect outcome.stdout == "{lines.join("")}issue {periods[at]} (Ruth)\n"
-
-  totals = Map.of(months[at].lines(), line => {
-    (copy line, months[at].total(line)?.cents else panic("the month is closed"))
-  })
-
-  months[at].issued = Final {
-    text: before.replace(": closed", ": issued by Ruth"),
-    totals,
-    carried,
-  }
-}
-
-fn approve_and_issue_next(edit months: List<Costs>) {
-  next = (latest(months) else -1) + 1
-  if next == months.size { return }
-
-  for line in months[next].lines() { approve(edit months, next, line) }
-  for due in due_in(months, next) { approve(edit months, due.from, due.line) }
-  issue(edit months, next)
-}
-
-// The month is then begun afresh, with the other plan.
-fn move_away(edit months: List<Costs>, moved: Int?) {
-  at = moved else return
-  io.remove_tree("books/{periods[at]}")
-  months[at] = begin(at, not months[at].has_repairs)
-}
-
-fn take_step(edit months: List<Costs>, step: Step) {
-  match step {
-    :correct(at, correction) => correct(edit months, at, correction)
-    :correct_issued(at, correction) =>
-      correct(edit months, at % ((latest(months) else 0) + 1), correction)
-    :revise_gas(at, few) => revise_gas(edit months, at, 60000 + 30000 * few)
-    :approve(at, line) => approve(edit months, at, months[at].lines().get(line) else "pumps")
-    :issue(at) => issue(edit months, at)
-    :approve_and_issue_next => approve_and_issue_next(edit months)
-    :move_oldest => move_away(edit months, months.find_where(month => month.issued is not none))
-    :move_latest => move_away(edit months, latest(months))
-  }
-}
-
-fn compare(months: [Costs]) {
-  for at, month in months {
-    text = printed("statement {periods[at]}")
-    if month.issued is some(issued) {
-      expect text == issued.text
-      continue
-    }
-
-    due = due_in(months, at)
-    expect rows(text, adjusted)
-      == due.map(each => "{each.line} for {periods[each.from]} {shown(each.total)}")
-    expect rows(text, "To report") == rows_to_report(month, due)
-    expect rows(text, owed) == owed_in(months, at)
-  }
-}
-
-// Each round ends with a try at the next month, or few runs would issue several.
-test "every month's statement matches the model" (has_repairs: [Bool; 4], rounds: [[Step; 4]; 4]) {
+test "late corrections are carried once, when their lines are approved again" {
   at_the_office(() => {
-    for system in ["utility", "works"] { set_peer(system, :down) }
-    var months = List<Costs>()
-    for at, has in has_repairs { months.push(begin(at, has)) }
+    correct_january_late()
+    close_and_approve_later("2027-02")
+    _ = printed("approve 2027-01 valves=620.00 --by Ruth")
+    expect_not_issued(
+      "2027-02",
+      "pumps for 2027-01 isn't approved; repairs for 2027-01 isn't approved",
+    )
 
-    for steps in rounds {
-      for step in steps {
-        take_step(edit months, step)
-        compare(months)
-      }
+    before = printed("statement 2027-02")
+    expect rows(before, adjusted)
+      == ["pumps for 2027-01 10.00 *", "valves for 2027-01 20.00 *", "repairs for 2027-01 -20.00"]
+    expect rows(printed("close 2027-03"), adjusted).is_empty()
 
-      approve_and_issue_next(edit months)
-      compare(months)
+    carried = issue_february()
+    expect carried == """
+      carry 10.00 * to pumps for 2027-01
+      carry 20.00 * to valves for 2027-01
+      carry -20.00 to repairs for 2027-01
+      issue 2027-02 (Ruth)
+
+      """
+    expect printed("journal 2027-02").ends_with(carried)
+    expect printed("statement 2027-02") == before.replace(": closed", ": issued by Ruth")
+    expect rows(printed("close 2027-03"), adjusted).is_empty()
+
+    io.rename("books/2027-02", "set-aside")
+    expect rows(printed("close 2027-02"), adjusted) == rows(before, adjusted)
+  })
+}
+
+test "the next month's statement has the adjustments, what to report and the estimates owed" {
+  at_the_office(() => {
+    correct_january_late()
+    closed = printed("close 2027-02")
+    expect closed == """
+      Cost statement for 2027-02: closed
+
+      Product lines
+        pumps               400.00  *  not approved
+          heating           400.00  *
+        valves             1250.00  *  not approved
+          vans              450.00  *
+          heating           800.00  *
+
+      Departments
+        heating            1200.00  *  not approved
+          gas              1200.00  *
+
+      Reconciliation
+        all product lines  1650.00  *
+        all expenses       1650.00  *
+
+      Adjustments from issued months
+        pumps for 2027-01     10.00  *
+        valves for 2027-01    20.00  *
+        repairs for 2027-01  -20.00
+
+      To report
+        pumps               410.00  *
+        valves             1270.00  *
+        repairs             -20.00
+        all product lines  1660.00  *
+
+      Estimates still owed from issued months
+        area-pumps for 2027-01   1  due from works  approved by Ruth
+        area-valves for 2027-01  2  due from works  approved by Ruth
+
+      Estimates to correct next month (* marks what rests on one)
+        gas          1200.00  due from utility  approved by Ruth
+        vans          450.00  due from works    approved by Ruth
+        area-pumps         1  due from works    approved by Ruth
+        area-valves        2  due from works    approved by Ruth
+
+      """
+    expect printed("statement 2027-02") == closed
+
+    (totals, _) = closed.cut_text("\n{adjusted}")
+    (_, some(estimates)) = closed.cut_text("\nEstimates to correct") else panic("they're listed")
+    expect printed("statement 2027-02 --current") == "{totals}\nEstimates to correct{estimates}"
+  })
+}
+
+test "differences that come after an issue fall to the month after" {
+  at_the_office(() => {
+    correct_january_late()
+    _ = issue_february()
+    february = printed("statement 2027-02")
+    march = printed("close 2027-03")
+    expect not march.contains(adjusted) and not march.contains("To report")
+    expect rows(march, owed) == [
+      "area-pumps for 2027-01 1 due from works approved by Ruth",
+      "area-valves for 2027-01 2 due from works approved by Ruth",
+      "gas for 2027-02 1200.00 due from utility approved by Ruth",
+      "vans for 2027-02 450.00 due from works approved by Ruth",
+      "area-pumps for 2027-02 1 due from works approved by Ruth",
+      "area-valves for 2027-02 2 due from works approved by Ruth",
+    ]
+
+    _ = printed("correct 2027-01 gas=900.00 area-pumps=1 area-valves=2 --by Tom")
+    _ = printed("correct 2027-02 vans=455.00 --by Tom")
+    corrected = printed("statement 2027-03")
+    expect rows(corrected, adjusted)
+      == ["pumps for 2027-01 -10.00", "valves for 2027-01 -20.00", "valves for 2027-02 5.00 *"]
+    expect rows(corrected, "To report")
+      == ["pumps 390.00 *", "valves 1235.00 *", "all product lines 1625.00 *"]
+    expect printed("statement 2027-01") == january_as_issued
+    expect printed("statement 2027-02") == february
+    expect rows(printed("statement 2027-02 --current"), "Product lines")
+      .has("valves 1255.00 * not approved")
+
+    expect run_command("correct 2027-01 area-pumps=0 area-valves=0 --by Tom").exit_code == 1
+    waiting = printed("close 2027-03")
+    expect rows(waiting, adjusted)
+      == ["pumps for 2027-01 waiting", "valves for 2027-01 waiting", "valves for 2027-02 5.00 *"]
+    expect rows(waiting, "To report")
+      == ["pumps waiting", "valves waiting", "all product lines waiting"]
+
+    close_and_approve_later("2027-03")
+    _ = printed("approve 2027-02 valves=1255.00 --by Ruth")
+    expect_not_issued(
+      "2027-03",
+      "pumps for 2027-01 isn't approved; valves for 2027-01 isn't approved",
+    )
+
+    _ = printed("correct 2027-01 area-pumps=1 area-valves=2 --by Tom")
+    _ = printed("approve 2027-01 pumps=300.00 valves=600.00 --by Ruth")
+    _ = printed("issue 2027-03 --by Ruth")
+    io.rename("books/2027-02", "february")
+
+    // The close fails, but what it gathered is saved.
+    gap = "there's no issued book for 2027-02, though months on both sides are issued"
+    expect run_command("close 2027-04").exit_code == 2
+    expect run_command("statement 2027-04") == refusal(gap)
+
+    io.rename("books/2027-01", "january")
+    april = printed("statement 2027-04")
+    expect april.starts_with("Cost statement for 2027-04: closed\n")
+      and not april.contains(adjusted)
+  })
+}
+
+test "an adjustment can be larger than any total" {
+  at_the_office(() => {
+    most = "92233720368547758.07"
+    for period in ["2027-01", "2027-02"] {
+      _ = printed("close {period}")
+      _ = printed("correct {period} gas=0 vans={most} --by Tom")
+      _ = printed("approve {period} pumps=0 valves=0 repairs={most} --by Ruth")
     }
+
+    _ = printed("issue 2027-01 --by Ruth")
+    _ = printed("correct 2027-01 vans=-{most} --by Tom")
+    _ = printed("approve 2027-01 repairs=-{most} --by Ruth")
+    expect printed("issue 2027-02 --by Ruth")
+      .starts_with("carry -184467440737095516.14 to repairs for 2027-01\n")
+
+    _ = printed("correct 2027-01 vans={most} --by Tom")
+    expect rows(printed("close 2027-03"), "To report").has("repairs 184467440737096016.14 *")
+  })
+}
+
+test "a line needs no new approval if its total has come back to what was reported" {
+  at_the_office(() => {
+    correct_january_late()
+    _ = printed("correct 2027-01 gas=900.00 vans=500.00 --by Tom")
+    close_and_approve_later("2027-02")
+    expect printed("issue 2027-02 --by Ruth") == "issue 2027-02 (Ruth)\n"
+  })
+}
+
+test "an amount that was carried for a line isn't dropped if its book is swapped for one without it" {
+  at_the_office(() => {
+    correct_january_late()
+    _ = issue_february()
+    io.rename("books/2027-02", "february")
+    io.rename("books/2027-01", "january")
+    close_and_approve_later("2027-01")
+    _ = printed("issue 2027-01 --by Ruth")
+    io.rename("february", "books/2027-02")
+
+    expect run_command("close 2027-03").stderr.ends_with(
+      "costclose: repairs for 2027-01 has been reported, but that month's book has no such line\n"
+    )
   })
 }

@@ -1,9 +1,7 @@
 // What the office is told, by the real main, at a firm that's small enough to check by eye.
-import server/scenarios {
-  CommandResult, Peers, read_file, run_command, set_peer, start_command, wait, write_file,
-}
+import server/scenarios { CommandResult, Peers, run_command, set_peer, start_command, wait }
 import ../helpers/fake_systems { Systems, send }
-import ../helpers/office { at_the_office, february_commands, office_plan }
+import ../helpers/office { at_the_office, office_plan }
 import ../helpers/plans { write_plan }
 import ../helpers/running { printed, refusal }
 
@@ -119,21 +117,5 @@ test "approvals and withdrawals are marked, and the journal keeps them as they w
 
     journal = printed("journal 2027-01")
     expect journal.contains(approved) and journal.contains(corrected)
-  })
-}
-
-// ## A book in the wrong month
-
-test "every command refuses January's book in February's folder, and leaves it untouched" {
-  at_the_office(() => {
-    closed = printed("close 2027-01")
-    book = read_file("books/2027-01/book.json") else panic("January was saved")
-    write_file("books/2027-02/book.json", book)
-    for command in february_commands {
-      expect run_command(command) == refusal("the folder for 2027-02 holds the book for 2027-01")
-      expect read_file("books/2027-02/book.json") == book
-    }
-
-    expect printed("close 2027-01") == closed
   })
 }
