@@ -1,12 +1,88 @@
-// Runs the real close and refresh on drawn replies, and checks that no figure goes unmentioned.
+// Figures that are sent but not counted. None may go unmentioned.
 import json
 import sim
-import server/scenarios { FakeResponse, PeerRequest, Peers, run_command }
+import server/scenarios {
+  CommandResult, FakeResponse, PeerRequest, Peers, run_command, set_peer, start_command, wait,
+}
 import ../main
-import ../helpers/fake_systems { reply_body }
+import ../helpers/fake_systems { Systems, reply_body, send }
+import ../helpers/office { at_the_office, office_plan }
 import ../helpers/plans { Draft, DraftSystem, expense, fake_system, write_plan }
+import ../helpers/running { printed, refusal }
 
 with scenarios
+
+// ## At the small office
+
+const works_figures = "vans=500.00 area-pumps=1 area-valves=2"
+
+test "an expense that nobody added to the plan is named" with Peers = Systems {} {
+  at_the_office(() => {
+    send("utility", "gas=930.00 electricity=4100.00")
+    send("works", works_figures)
+    closed = run_command("close 2027-01")
+    expect closed.exit_code == 0
+    expect closed.stdout.ends_with("none\n\nSent but not counted\n  electricity from utility\n")
+    expect closed.stderr.ends_with("sent but not counted: electricity from utility\n")
+  })
+}
+
+test "a figure that comes from the wrong system is listed, and its estimate is used"
+    with Peers = Systems {} {
+  at_the_office(() => {
+    set_peer("utility", :stall)
+    send("works", "gas=930.00 {works_figures}")
+    expect printed("close 2027-01").ends_with(
+      "  gas  900.00  due from utility  approved by Ruth\n\nSent but not counted\n  gas from works\n"
+    )
+  })
+}
+
+test "a close that's waiting follows a reply that changes only in what isn't counted"
+    with Peers = Systems {} {
+  at_the_office(() => {
+    write_plan(office_plan(utility_cutoff: 5s, works_cutoff: 5s))
+    send("utility", "gas=930.00 oil=1")
+    closing = start_command("close 2027-01")
+    wait(500ms)
+    expect printed("statement 2027-01").ends_with("counted\n  oil from utility\n")
+
+    send("utility", "gas=930.00 electricity=4100.00")
+    expect closing.wait_for_exit(10s) == 0
+    expect closing.stdout().ends_with("counted\n  electricity from utility\n")
+  })
+}
+
+test "the list leaves out nulls and what's ignored, and lasts until the next readable reply"
+    with Peers = Systems {} {
+  at_the_office(() => {
+    Peers.sends["utility"] =
+      `"gas": 930.00, "electricity": 4100.00, "water": 50.00, "Meter 2": "n/a", "oil": null`
+    send("works", works_figures)
+    section = "\nSent but not counted\n  \"Meter 2\" from utility\n  electricity from utility\n"
+    closed = printed("close 2027-01")
+    expect closed.contains("  all expenses       1430.00\n") and closed.ends_with(section)
+    expect printed("statement 2027-01") == closed
+
+    _ = Peers.sends.swap_remove("utility")
+    expect run_command("refresh 2027-01").exit_code == 1
+    expect printed("statement 2027-01") == closed
+
+    send("utility", "gas=930.00")
+    expect run_command("refresh 2027-01") == CommandResult { stdout: "nothing changed\n" }
+    expect printed("statement 2027-01") + section == closed
+  })
+}
+
+test "a plan can't both take and ignore a name from one system" with Peers = Systems {} {
+  at_the_office(() => {
+    var plan = office_plan()
+    plan.systems[0].ignore = ["water", "vans", "gas"]
+    write_plan(plan)
+    expect run_command(each("close 2027-01", "refresh 2027-01"))
+      == refusal("in the plan, gas from utility is both taken and ignored")
+  })
+}
 
 // ## Generated replies
 // The month takes gas from the utility, vans from the works, and nothing from the bank. The vans
