@@ -6,7 +6,7 @@ import ../helpers/issued_months {
   close_and_approve_later, correct_january_late, issue_february, january_as_issued,
 }
 import ../helpers/office { at_the_office, expect_not_issued }
-import ../helpers/running { adjusted, owed, printed, refusal, rows }
+import ../helpers/running { adjusted, most, owed, printed, refusal, rows }
 
 with scenarios
 with Peers = Systems {}
@@ -156,7 +156,6 @@ test "differences that come after an issue fall to the month after" {
 
 test "an adjustment can be larger than any total" {
   at_the_office(() => {
-    most = "92233720368547758.07"
     for period in ["2027-01", "2027-02"] {
       _ = printed("close {period}")
       _ = printed("correct {period} gas=0 vans={most} --by Tom")

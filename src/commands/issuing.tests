@@ -11,7 +11,6 @@ import ../helpers/plans { Draft, write_plan }
 import ../helpers/running { printed, refusal }
 
 with scenarios
-
 with Peers = Systems {}
 
 // ## An issued month

@@ -12,7 +12,6 @@ import ../helpers/plans { write_plan }
 import ../helpers/running { expect_refused, owed, printed, rows }
 
 with scenarios
-
 with Peers = Systems {}
 
 fn expect_not_revised(figures: Str, message: Str) {

@@ -6,6 +6,9 @@ import ../main
 
 with scenarios
 
+// The largest amount that a month can hold.
+pub const most = "92233720368547758.07"
+
 // Runs the scene on a simulated machine that has the real main, and this plan.
 pub fn with_plan(plan: Str, scene: fn()) {
   scenarios.run(main.main, autostart: false, files: [("plan.json", plan)], scene)
