@@ -13,16 +13,6 @@ pub data Delivery {
 // What was too large to add up. Sent figures are left out one by one, and estimates all together.
 pub data Refused { figures: List<Size>, estimates: TooLarge? = none }
 
-pub fn Delivery.of_answers(answers: [Answer]) -> Delivery {
-  var delivery = Delivery {}
-  for answer in answers {
-    for offer in answer.offers { delivery.sent[offer.figure] = offer }
-    if answer.uncounted is some(names) { delivery.uncounted[names.system] = names }
-  }
-
-  delivery
-}
-
 pub fn Delivery.of_offers(sent: [Offer], estimates: [Offer]) -> Delivery {
   Delivery { sent: by_figure(sent), estimates: by_figure(estimates) }
 }
@@ -31,12 +21,12 @@ fn by_figure(offers: [Offer]) -> Map<Size, Offer> {
   Map.of(offers, offer => (offer.figure, copy offer))
 }
 
-pub fn Delivery.post(self, edit month: Month) -> Refused {
-  require every _, offer in @estimates { offer.suits(month.ledger.layout) }
-  require every _, offer in @sent {
-    offer.suits(month.ledger.layout) and offer.reading.origin is :system
-  }
+pub fn Delivery.add_answer(edit self, answer: Answer) {
+  for offer in answer.offers { @sent[offer.figure] = offer }
+  if answer.uncounted is some(names) { @uncounted[names.system] = names }
+}
 
+pub fn Delivery.post(self, edit month: Month) -> Refused {
   // A figure that was sent is neither missing nor estimated afterwards, unless it's named as
   // refused.
   claim if succeeds {
@@ -47,8 +37,17 @@ pub fn Delivery.post(self, edit month: Month) -> Refused {
   }
 
   for _, names in @uncounted { month.note_uncounted(names) }
-  figures = month.record_what_fits(@sent.values())
-  month.record(@estimates.values()) catch refusal { return Refused { figures, estimates: refusal } }
+  record(edit month, @sent.values(), @estimates.values())
+}
+
+// What was sent goes first, so that an estimate only fills a gap that's left.
+// allow(slow-guard): recording goes through the same offers anyway.
+fn record(edit month: Month, sent: [Offer], estimates: [Offer]) -> Refused {
+  require sent.all(offer => offer.suits(month.ledger.layout) and offer.reading.origin is :system)
+  require estimates.all(offer => offer.suits(month.ledger.layout))
+
+  figures = month.record_what_fits(sent)
+  month.record(estimates) catch refusal { return Refused { figures, estimates: refusal } }
   Refused { figures }
 }
 

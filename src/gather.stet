@@ -97,9 +97,12 @@ pub fn refresh(take shelf: Shelf, systems: [System]) -> Refreshed {
   }
 
   answers = tasks.map(systems, system => system.ask(shelf.period, layout))
-  for at, answer in answers { progress.tell_problems(systems[at].name, answer) }
+  var delivery = Delivery {}
+  for at, answer in answers {
+    progress.tell_problems(systems[at].name, answer)
+    delivery.add_answer(answer)
+  }
 
-  delivery = Delivery.of_answers(answers)
   saved = shelf.change((edit month) => delivery.post(edit month))
   left_out = saved.steps.flat_map(step => step.outcome.figures)
   progress.tell_left_out(left_out, layout)

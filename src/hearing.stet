@@ -54,7 +54,8 @@ fn Heard.note_answer(edit self, system: System, take answer: Answer) -> News? {
   if @latest.get(system.name) == answer { return none }
 
   progress.tell_problems(system.name, answer)
-  delivery = Delivery.of_answers([answer])
+  var delivery = Delivery {}
+  delivery.add_answer(answer)
   @latest[system.name] = answer
   News { occasion: :reply(system.name), delivery }
 }
