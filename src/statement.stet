@@ -13,38 +13,41 @@ type Row = List<Text>
 
 // `earlier` has the issued months if this is the next month, and is otherwise empty.
 pub fn render(period: YearMonth, month: Month, earlier: [IssuedMonth] = []) -> Text {
-  title(period, if month.ledger.is_closed() { "closed" } else { "NOT CLOSED" })
-    + body(month, earlier)
+  render_as(if month.ledger.is_closed() { "closed" } else { "NOT CLOSED" }, period, month, earlier)
 }
 
 pub fn render_issued(period: YearMonth, month: Month, earlier: [IssuedMonth], by: Person) -> Text {
-  title(period, "issued by {by}") + body(month, earlier)
+  render_as("issued by {by}", period, month, earlier)
 }
 
-fn title(period: YearMonth, status: Str) -> Text { "Cost statement for {period}: {status}\n" }
-
-fn body(month: Month, earlier: [IssuedMonth]) -> Text {
-  totals(month)
-    + from_issued_months(month, earlier)
-    + estimates_to_correct(month)
-    + section("Held up because", indented(holdups(month.ledger)))
-    + section("Sent but not counted", indented(uncounted_figures(month)))
+fn render_as(status: Str, period: YearMonth, month: Month, earlier: [IssuedMonth]) -> Text {
+  var text = "Cost statement for {period}: {status}\n"
+  add_totals(edit text, month)
+  add_issued_months(edit text, month, earlier)
+  add_estimates(edit text, month)
+  add_section(edit text, "Held up because", holdups(month.ledger))
+  add_section(edit text, "Sent but not counted", uncounted_figures(month))
+  text
 }
+
+const indent = "  "
 
 // A section that has no lines is left out.
-fn section(heading: Str, lines: Str) -> Text {
-  if lines.is_empty() { "" } else { "\n{heading}\n{lines}\n" }
+fn add_section(edit text: Text, heading: Str, lines: [Str]) {
+  if lines.is_empty() { return }
+
+  text += "\n{heading}\n"
+  for line in lines { text += "{indent}{line}\n" }
 }
 
-fn aligned(rows: [Row]) -> Text {
-  unicode.format_table(rows, [:left, :right]).trim_suffix("\n")
+fn add_table(edit text: Text, heading: Str, rows: [Row]) {
+  add_section(edit text, heading, aligned(rows).lines())
 }
 
-fn indented(lines: [Text]) -> Text {
-  if lines.is_empty() { "" } else { "  " + lines.join("\n  ") }
-}
+fn aligned(rows: [Row]) -> Text { unicode.format_table(rows, [:left, :right]) }
 
-fn totals(month: Month) -> Text {
+// These three sections share their columns, so they're aligned as one table and then cut apart.
+fn add_totals(edit text: Text, month: Month) {
   var rows = total_rows(month, of_product_lines: true)
   departments_at = rows.size
   rows += total_rows(month, of_product_lines: false)
@@ -52,13 +55,15 @@ fn totals(month: Month) -> Text {
   rows += reconciliation_rows(month.ledger)
   end = rows.size
 
-  // These three sections share their columns, and the first is at least as wide as this heading.
-  rows.push(["Product lines"])
-  text = aligned(rows)
-  lines = text.lines()
-  section("Product lines", lines[..departments_at].join("\n"))
-    + section("Departments", lines[departments_at..reconciliation_at].join("\n"))
-    + section("Reconciliation", lines[reconciliation_at..end].join("\n"))
+  // This row isn't printed. It keeps the amounts to the right of the first heading.
+  first_heading = "Product lines"
+  rows.push([" ".repeat(first_heading.size - indent.size)])
+
+  all = aligned(rows)
+  lines = all.lines()
+  add_section(edit text, first_heading, lines[..departments_at])
+  add_section(edit text, "Departments", lines[departments_at..reconciliation_at])
+  add_section(edit text, "Reconciliation", lines[reconciliation_at..end])
 }
 
 fn total_rows(month: Month, of_product_lines: Bool) -> List<Row> {
@@ -74,7 +79,7 @@ fn total_rows(month: Month, of_product_lines: Bool) -> List<Row> {
 fn center_rows(month: Month, at: Size) -> List<Row> {
   layout = month.ledger.layout
   account = month.ledger.accounts[at]
-  var heading = cost_row("  {layout.centers[at].name}", account.total)
+  var heading = cost_row(layout.centers[at].name, account.total)
   if month.approvals[at] is some(approval) {
     heading.push("approved by {approval.by}")
   } else if account.total is not none {
@@ -83,7 +88,7 @@ fn center_rows(month: Month, at: Size) -> List<Row> {
 
   var rows: List<Row> = [heading]
   for position, source in layout.centers[at].sources {
-    rows.push(cost_row("    {layout.source_name(source)}", account.costs[position]))
+    rows.push(cost_row("{indent}{layout.source_name(source)}", account.costs[position]))
   }
 
   rows
@@ -98,7 +103,7 @@ fn reconciliation_rows(ledger: Ledger) -> List<Row> {
   charged = add_up(all_known(line_totals) else return [])
   spent = add_up(ledger.readings.filter_map(as_cost))
   if charged.amount != spent.amount { panic("the product lines cost what the firm spent") }
-  [cost_row("  all product lines", charged), cost_row("  all expenses", spent)]
+  [cost_row("all product lines", charged), cost_row("all expenses", spent)]
 }
 
 fn cost_row(take label: Text, cost: Cost?) -> Row { amount_row(label, cost.map(amount_of)) }
@@ -108,31 +113,35 @@ fn amount_row(take label: Text, amount: Amount?) -> Row {
   [label, known.number(), if known.is_estimated { "*" } else { "" }]
 }
 
-fn estimates_to_correct(month: Month) -> Text {
+fn add_estimates(edit text: Text, month: Month) {
+  heading = "Estimates to correct next month"
   rows = month.estimates().map(each => estimate_row(each.figure.name, each))
-  if rows.is_empty() { return "\nEstimates to correct next month: none\n" }
-  section("Estimates to correct next month (* marks what rests on one)", aligned(rows))
+  if rows.is_empty() {
+    text += "\n{heading}: none\n"
+  } else {
+    add_table(edit text, "{heading} (* marks what rests on one)", rows)
+  }
 }
 
 fn estimate_row(label: Str, estimate: Estimated) -> Row {
   [
-    "  {label}",
+    label,
     estimate.value.number(),
     "due from {estimate.figure.system}",
     "approved by {estimate.approved_by}",
   ]
 }
 
-fn from_issued_months(month: Month, earlier: [IssuedMonth]) -> Text {
+fn add_issued_months(edit text: Text, month: Month, earlier: [IssuedMonth]) {
   due = adjustments.due(earlier)
-  adjusted = due.map(each => amount_row("  {each.subject.label()}", each.amount))
+  adjusted = due.map(each => amount_row(each.subject.label(), each.amount))
   owed = earlier.flat_map(issued => {
     issued.estimates.map(each => estimate_row("{each.figure.name} for {issued.period}", each))
   })
 
-  section("Adjustments from issued months", aligned(adjusted))
-    + section("To report", aligned(rows_to_report(month, due)))
-    + section("Estimates still owed from issued months", aligned(owed))
+  add_table(edit text, "Adjustments from issued months", adjusted)
+  add_table(edit text, "To report", rows_to_report(month, due))
+  add_table(edit text, "Estimates still owed from issued months", owed)
 }
 
 fn rows_to_report(month: Month, due: [Adjustment]) -> List<Row> {
@@ -140,11 +149,11 @@ fn rows_to_report(month: Month, due: [Adjustment]) -> List<Row> {
 
   var rows = List<Row>(), all: Amount? = Amount { cents: 0 }
   for name, amount in adjustments.to_report(month.product_lines(), due) {
-    rows.push(amount_row("  {name}", amount))
+    rows.push(amount_row(name, amount))
     all = adjustments.add(all, amount)
   }
 
-  rows.push(amount_row("  all product lines", all))
+  rows.push(amount_row("all product lines", all))
   rows
 }
 
