@@ -74,8 +74,9 @@ fn post(shelf: Shelf, edit gathered: Delivery, take news: List<News>) -> Month {
   saved = shelf.change_in_steps(news.size, (edit month, at) => news[at].delivery.post(edit month))
 
   for at, step in saved.steps {
-    gathered.add(news[at].delivery, step.outcome)
-    progress.tell_correction(news[at].occasion, step, saved.month.ledger.layout)
+    occasion = news[at].occasion
+    if occasion is not :taking_again { gathered.add(news[at].delivery, step.outcome) }
+    progress.tell_correction(occasion, step, saved.month.ledger.layout)
   }
 
   saved.month
