@@ -18,11 +18,18 @@ pub fn Delivery.of_offers(sent: [Offer], estimates: [Offer]) -> Delivery {
 }
 
 fn by_figure(offers: [Offer]) -> Map<Size, Offer> {
-  Map.of(offers, offer => (offer.figure, copy offer))
+  var found = Map<Size, Offer>()
+  add_offers(edit found, offers)
+  found
+}
+
+fn add_offers(edit held: Map<Size, Offer>, offers: [Offer]) {
+  held.reserve(offers.size)
+  for offer in offers { held[offer.figure] = offer }
 }
 
 pub fn Delivery.add_answer(edit self, answer: Answer) {
-  for offer in answer.offers { @sent[offer.figure] = offer }
+  add_offers(edit @sent, answer.offers)
   if answer.uncounted is some(names) { @uncounted[names.system] = names }
 }
 
@@ -47,6 +54,8 @@ fn record(edit month: Month, sent: [Offer], estimates: [Offer]) -> Refused {
   require estimates.all(offer => offer.suits(month.ledger.layout))
 
   figures = month.record_what_fits(sent)
+  if estimates.is_empty() { return Refused { figures } }  // This spares a pass over the ledger.
+
   month.record(estimates) catch refusal { return Refused { figures, estimates: refusal } }
   Refused { figures }
 }
@@ -60,8 +69,8 @@ pub fn Delivery.would_change(self, month: Month) -> Bool {
   trial != month
 }
 
-// Adds a later delivery, apart from what was refused. A figure that a person's overruled is added
-// too, since a backup may undo theirs.
+// Adds a later delivery, apart from what was refused. A figure is added even if a person's
+// correction overruled it, since a backup may undo that correction.
 pub fn Delivery.add(edit self, later: Delivery, refused: Refused) {
   left_out = Set.of(refused.figures)
   for figure, offer in later.sent {

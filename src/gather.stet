@@ -68,15 +68,17 @@ fn read_mended(shelf: Shelf, edit gathered: Delivery) -> Month {
 
 // Each piece of news is a correction of its own. They're saved together, or a close that had fallen
 // behind would rewrite its whole book for each.
-fn post(shelf: Shelf, edit gathered: Delivery, take news: List<News>) -> Month {
+fn post(shelf: Shelf, edit gathered: Delivery, news: [News]) -> Month {
   // Whatever the book has lost goes back first and in the same save, so nothing can take its place.
-  news.insert(0, News { occasion: :taking_again, delivery: gathered })
-  saved = shelf.change_in_steps(news.size, (edit month, at) => news[at].delivery.post(edit month))
+  saved = shelf.change_in_steps(1 + news.size, (edit month, at) => {
+    if at == 0 { gathered.post(edit month) } else { news[at - 1].delivery.post(edit month) }
+  })
 
-  for at, step in saved.steps {
-    occasion = news[at].occasion
-    if occasion is not :taking_again { gathered.add(news[at].delivery, step.outcome) }
-    progress.tell_correction(occasion, step, saved.month.ledger.layout)
+  layout = saved.month.ledger.layout
+  progress.tell_correction(:taking_again, saved.steps[0], layout)
+  for at, step in saved.steps[1..] {
+    gathered.add(news[at].delivery, step.outcome)
+    progress.tell_correction(news[at].occasion, step, layout)
   }
 
   saved.month
