@@ -4,8 +4,8 @@ import server/scenarios { CommandResult, Peers, run_command, start_command, wait
 import ../helpers/fake_systems { Systems }
 import ../helpers/issued_months { january_as_issued }
 import ../helpers/office {
-  at_the_office, close_and_approve, close_and_issue, close_without_hours, expect_not_issued,
-  office_plan,
+  approve_product_lines, at_the_office, close_and_approve, close_and_issue, close_without_hours,
+  expect_not_issued, office_plan,
 }
 import ../helpers/plans { Draft, write_plan }
 import ../helpers/running { printed, refusal }
@@ -55,7 +55,7 @@ test "a close that's still waiting when its month is issued prints the issued st
     closing = start_command("close 2027-01")
     wait(1s)
     _ = printed("correct 2027-01 gas=900 vans=500 area-pumps=1 area-valves=2 --by Tom")
-    _ = printed("approve 2027-01 pumps=300.00 valves=600.00 repairs=500.00 --by Ruth")
+    approve_product_lines("2027-01")
     _ = printed("issue 2027-01 --by Ruth")
     issued = printed("statement 2027-01")
 
@@ -83,7 +83,7 @@ test "a month is issued once, when each of its product lines is approved" {
 test "an open month isn't issued, even if every product line is approved" {
   at_the_office(() => {
     close_without_hours()
-    _ = printed("approve 2027-01 pumps=300.00 valves=600.00 repairs=500.00 --by Ruth")
+    approve_product_lines("2027-01")
     expect_not_issued("2027-01", "it isn't closed, as hours hasn't come from works")
   })
 }

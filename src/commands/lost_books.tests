@@ -7,7 +7,8 @@ import ../helpers/issued_months {
   close_and_approve_later, correct_january_late, issue_february, january_as_issued,
 }
 import ../helpers/office {
-  at_the_office, close_and_approve, close_and_issue, expect_not_issued, february_commands,
+  approve_product_lines, at_the_office, close_and_approve, close_and_issue, expect_not_issued,
+  february_commands,
 }
 import ../helpers/running { adjusted, amount_under, book_of, printed, refusal }
 
@@ -110,7 +111,7 @@ test "the month after the only issued book, which is missing, is gathered but no
     expect closed.stderr.ends_with(missing("2027-01").stderr)
 
     expect printed("statement 2027-02 --current").starts_with("Cost statement for 2027-02: closed")
-    _ = printed("approve 2027-02 pumps=300.00 valves=600.00 repairs=500.00 --by Ruth")
+    approve_product_lines("2027-02")
     expect run_command("issue 2027-02 --by Ruth") == missing("2027-01")
   })
 }

@@ -45,9 +45,13 @@ pub fn write_february_plan() {
 
 // ## Steps that many tests take
 
+pub fn approve_product_lines(period: Str) {
+  _ = printed("approve {period} pumps=300.00 valves=600.00 repairs=500.00 --by Ruth")
+}
+
 pub fn close_and_approve(period: Str) {
   _ = printed("close {period}")
-  _ = printed("approve {period} pumps=300.00 valves=600.00 repairs=500.00 --by Ruth")
+  approve_product_lines(period)
 }
 
 pub fn close_and_issue(period: Str) {
