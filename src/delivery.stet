@@ -3,60 +3,36 @@ import ./month { Month, Offer, Uncounted }
 import ./size_limit { TooLarge }
 import ./systems { Answer }
 
-// Offers go by figure, and uncounted names by system, so that a later one replaces an earlier.
 pub data Delivery {
-  sent: Map<Size, Offer> = Map(),
-  uncounted: Map<Text, Uncounted> = Map(),
-  estimates: Map<Size, Offer> = Map(),
+  sent: List<Offer> = [],
+  uncounted: List<Uncounted> = [],
+  estimates: List<Offer> = [],
 }
 
 // What was too large to add up. Sent figures are left out one by one, and estimates all together.
 pub data Refused { figures: List<Size>, estimates: TooLarge? = none }
 
-pub fn Delivery.of_offers(sent: [Offer], estimates: [Offer]) -> Delivery {
-  Delivery { sent: by_figure(sent), estimates: by_figure(estimates) }
-}
-
-fn by_figure(offers: [Offer]) -> Map<Size, Offer> {
-  var found = Map<Size, Offer>()
-  add_offers(edit found, offers)
-  found
-}
-
-fn add_offers(edit held: Map<Size, Offer>, offers: [Offer]) {
-  held.reserve(offers.size)
-  for offer in offers { held[offer.figure] = offer }
-}
-
 pub fn Delivery.add_answer(edit self, answer: Answer) {
-  add_offers(edit @sent, answer.offers)
-  if answer.uncounted is some(names) { @uncounted[names.system] = names }
+  @sent.extend(answer.offers)
+  if answer.uncounted is some(names) { @uncounted.push(names) }
 }
 
 pub fn Delivery.post(self, edit month: Month) -> Refused {
+  require @sent.all(offer => offer.suits(month.ledger.layout) and offer.reading.origin is :system)
+  require @estimates.all(offer => offer.suits(month.ledger.layout))
+
   // A figure that was sent is neither missing nor estimated afterwards, unless it's named as
   // refused.
   claim if succeeds {
-    every _, offer in @sent {
+    every offer in @sent {
       result.figures.has(offer.figure)
         or (month.ledger.readings[offer.figure] is some(held) and held.origin is not :estimate(_))
     }
   }
 
-  for _, names in @uncounted { month.note_uncounted(names) }
-  record(edit month, @sent.values(), @estimates.values())
-}
-
-// What was sent goes first, so that an estimate only fills a gap that's left.
-// allow(slow-guard): recording goes through the same offers anyway.
-fn record(edit month: Month, sent: [Offer], estimates: [Offer]) -> Refused {
-  require sent.all(offer => offer.suits(month.ledger.layout) and offer.reading.origin is :system)
-  require estimates.all(offer => offer.suits(month.ledger.layout))
-
-  figures = month.record_what_fits(sent)
-  if estimates.is_empty() { return Refused { figures } }  // This spares a pass over the ledger.
-
-  month.record(estimates) catch refusal { return Refused { figures, estimates: refusal } }
+  for names in @uncounted { month.note_uncounted(names) }
+  figures = month.record_what_fits(@sent)
+  month.record(@estimates) catch refusal { return Refused { figures, estimates: refusal } }
   Refused { figures }
 }
 
@@ -73,12 +49,21 @@ pub fn Delivery.would_change(self, month: Month) -> Bool {
 // correction overruled it, since a backup may undo that correction.
 pub fn Delivery.add(edit self, later: Delivery, refused: Refused) {
   left_out = Set.of(refused.figures)
-  for figure, offer in later.sent {
-    if not left_out.has(figure) { @sent[figure] = offer }
-  }
+  supersede(edit @sent, later.sent.filter(offer => not left_out.has(offer.figure)))
+  if refused.estimates is none { supersede(edit @estimates, later.estimates) }
 
-  for system, names in later.uncounted { @uncounted[system] = names }
-  if refused.estimates is none {
-    for figure, offer in later.estimates { @estimates[figure] = offer }
+  for names in later.uncounted {
+    if @uncounted.find_where(earlier => earlier.system == names.system) is some(at) {
+      @uncounted[at] = names
+    } else {
+      @uncounted.push(names)
+    }
   }
+}
+
+// Keeps only the latest offer for each figure.
+fn supersede(edit offers: List<Offer>, take later: List<Offer>) {
+  figures = Set.of(later.map(offer => offer.figure))
+  offers.retain(offer => not figures.has(offer.figure))
+  offers.append(later)
 }

@@ -109,7 +109,7 @@ pub fn refresh(take shelf: Shelf, systems: [System]) -> Refreshed {
   saved = shelf.change((edit month) => delivery.post(edit month))
   left_out = saved.steps.flat_map(step => step.outcome.figures)
   progress.tell_left_out(left_out, layout)
-  progress.tell_overruled(delivery, saved.month.ledger)
+  progress.tell_overruled(delivery.sent, saved.month.ledger)
   progress.tell_uncounted(saved.month)
 
   had_problems = not lost.is_empty()

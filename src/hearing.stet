@@ -60,10 +60,10 @@ fn Heard.note_answer(edit self, system: System, take answer: Answer) -> News? {
   News { occasion: :reply(system.name), delivery }
 }
 
-fn Heard.note_cutoff(edit self, system: System, estimates: [Offer]) -> News {
+fn Heard.note_cutoff(edit self, system: System, take estimates: List<Offer>) -> News {
   @before_cutoff.swap_remove(system.name)
 
   // A figure that was left out gets another try, since there may be room for it by now.
   sent = @latest.get(system.name)?.offers else []
-  News { occasion: :cutoff(system.name), delivery: Delivery.of_offers(sent, estimates) }
+  News { occasion: :cutoff(system.name), delivery: Delivery { sent, estimates } }
 }

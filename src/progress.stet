@@ -1,10 +1,10 @@
 // What a close or a refresh says on standard error as it works.
 import io
 import ./books { Step }
-import ./delivery { Delivery, Refused }
+import ./delivery { Refused }
 import ./layout { Layout, Name }
 import ./ledger { Ledger }
-import ./month { Month }
+import ./month { Month, Offer }
 import ./statement
 import ./systems { Answer }
 
@@ -33,8 +33,8 @@ pub fn tell_correction(occasion: Occasion, step: Step<Refused>, layout: Layout) 
   for change in step.changes { tell(occasion.label(), change.line()) }
 }
 
-pub fn tell_overruled(delivery: Delivery, ledger: Ledger) {
-  for _, offer in delivery.sent {
+pub fn tell_overruled(offers: [Offer], ledger: Ledger) {
+  for offer in offers {
     figure = ledger.layout.figures[offer.figure]
     held = ledger.readings[offer.figure] else continue
     if held.origin is :hand(_) and held.value != offer.reading.value {
