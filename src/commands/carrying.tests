@@ -1,6 +1,6 @@
 // Carrying an issued month's late corrections forward. No system answers.
 import io
-import server/scenarios { Peers, run_command }
+import server/scenarios { Peers, run_command, write_file }
 import ../helpers/fake_systems { Systems }
 import ../helpers/issued_months {
   close_and_approve_later, correct_january_late, issue_february, january_as_issued,
@@ -195,5 +195,57 @@ test "an amount that was carried for a line isn't dropped if its book is swapped
     expect run_command("close 2027-03").stderr.ends_with(
       "costclose: repairs for 2027-01 has been reported, but that month's book has no such line\n"
     )
+  })
+}
+
+// An earlier version saved these. January was revised, corrected and approved after its issue.
+const issued_january: [u8] = embed "../golden/issued_january.json"
+const approved_february: [u8] = embed "../golden/approved_february.json"
+
+test "adjustments are carried from books that an earlier version saved" {
+  at_the_office(() => {
+    write_file("books/2027-01/.issuing", "")
+    write_file("books/2027-01/book.json", issued_january)
+    write_file("books/2027-02/book.json", approved_february)
+    expect printed("issue 2027-02 --by Tom") == """
+      carry 60.00 * to pumps for 2027-01
+      carry -20.00 to repairs for 2027-01
+      issue 2027-02 (Tom)
+
+      """
+    expect_not_issued("2027-02", "Tom has issued it already")
+    expect printed("journal 2027-01") == """
+      2027-01-08T04:18:35.449302Z
+      figure gas = 900.00 (estimate approved by Ruth)
+      post 900.00 from gas to pumps
+
+      2027-01-08T04:18:35.449304Z
+      figure vans = 500.00 (estimate approved by Ruth)
+      post 500.00 from vans to repairs
+
+      2027-01-08T04:18:35.452480Z
+      approve pumps at 900.00 * (Ruth)
+      approve repairs at 500.00 * (Ruth)
+
+      2027-01-08T04:18:35.454538Z
+      issue 2027-01 (Ruth)
+
+      2027-01-08T04:18:35.455962Z
+      figure gas = 960.00 (estimate approved by Tom)
+      reverse 900.00 from gas to pumps
+      post 960.00 from gas to pumps
+      withdraw approval of pumps at 900.00 * (Ruth)
+
+      2027-01-08T04:18:35.457446Z
+      figure vans = 480.00 (entered by Tom)
+      reverse 500.00 from vans to repairs
+      post 480.00 from vans to repairs
+      withdraw approval of repairs at 500.00 * (Ruth)
+
+      2027-01-08T04:18:35.458864Z
+      approve pumps at 960.00 * (Ruth)
+      approve repairs at 480.00 (Ruth)
+
+      """
   })
 }
